@@ -1,0 +1,109 @@
+// Whole numbers of any length, kept as the decimal digits that are written on paper.
+//
+// A *place* counts columns from the right: 0 is the ones, 1 is the tens, and so on. Every list of
+// digits or of column amounts in this program is indexed by place.
+
+pub type Digit = Int where 0 <= it <= 9
+
+// There are no leading zeros, so `==` compares digit for digit.
+pub data Number { digits: List<Digit> }
+  where digits.size == 1 or (digits.size > 1 and digits[digits.size - 1] != 0)
+
+// What the lowest `width` columns are worth. A column may hold more than 9.
+pub spec fn worth_below(columns: [Int], width: Int) -> Int {
+  if width <= 0 { return 0 }
+  worth_below(columns, width - 1) + (columns.get(width - 1) else 0) * 10.power(width - 1)
+}
+
+pub spec fn worth(columns: [Int]) -> Int { worth_below(columns, columns.size) }
+
+pub spec fn Number.value(self) -> Int { worth(@digits) }
+
+pub fn Number.zero() -> Number {
+  claim result.value() == 0
+
+  Number { digits: [0] }
+}
+
+pub fn Number.is_zero(self) -> Bool { @digits == [0] }
+
+// Drops any leading zeros.
+pub fn Number.from_digits(take digits: List<Digit>) -> Number {
+  claim result.value() == worth(old digits)
+
+  while digits.size > 1 and digits[digits.size - 1] == 0 {
+    invariant worth(digits) == worth(old digits)
+
+    proof worth_of_push(digits[..digits.size - 1], 0)
+    digits.truncate(digits.size - 1)
+  }
+
+  if digits.is_empty() { Number.zero() } else { Number { digits } }
+}
+
+// A blank column, to the left of the number, counts as 0.
+pub fn Number.digit(self, place: Size) -> Digit { @digits.get(place) else 0 }
+
+pub fn Number.width(self) -> Size { @digits.size }
+
+pub fn Number.is_less(self, other: Number) -> Bool {
+  claim result == (@value() < other.value())
+
+  width = max(@width(), other.width())
+  var is_less = false
+  for place in 0..width {
+    invariant is_less == (worth_below(@digits, place) < worth_below(other.digits, place))
+
+    proof fits_its_columns(@digits, place)
+    proof fits_its_columns(other.digits, place)
+    if @digit(place) != other.digit(place) { is_less = @digit(place) < other.digit(place) }
+  }
+
+  proof blanks_are_worthless(@digits, width)
+  proof blanks_are_worthless(other.digits, width)
+  is_less
+}
+
+// Reads digits such as "1234" or "1,234". Commas have to mark thousands, so that a decimal comma,
+// as in "3,5", isn't misread.
+pub fn Number.parse(text: Str) -> Number? {
+  groups = text.split(',').list()
+  var digits = List<Digit>()
+  for at, group in groups {
+    is_well_sized = if at > 0 { group.size == 3 } else { groups.size == 1 or group.size <= 3 }
+    if group.is_empty() or not is_well_sized { return none }
+    for byte in group.bytes { digits.push(try byte.to_digit(10)) }
+  }
+
+  digits.reverse()
+  Number.from_digits(digits)
+}
+
+pub Number is Shown {
+  fn text(self) -> Text {
+    var text = ""
+    for digit in reverse @digits { text.add_int(digit) }
+    text
+  }
+}
+
+pub proof fn blanks_are_worthless(columns: [Int], width: Int) {
+  require width >= columns.size
+  claim worth_below(columns, width) == worth(columns)
+}
+
+pub proof fn fits_its_columns(digits: [Int], width: Int) {
+  require width >= 0, every digit in digits { 0 <= digit <= 9 }
+  claim 0 <= worth_below(digits, width) < 10.power(width)
+}
+
+pub proof fn same_columns(a: [Int], b: [Int], width: Int) {
+  require every place in 0..width { (a.get(place) else 0) == (b.get(place) else 0) }
+  claim worth_below(a, width) == worth_below(b, width)
+}
+
+pub proof fn worth_of_push(columns: [Int], top: Int) {
+  claim worth(columns + [top]) == worth(columns) + top * 10.power(columns.size)
+
+  same_columns(columns + [top], columns, columns.size)
+}
