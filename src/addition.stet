@@ -1,0 +1,43 @@
+// Column addition, of any count of numbers.
+import ./carrying
+import ./number { Number, worth, worth_below }
+
+pub data Working { addends: List<Number>, sum: carrying.Line }
+
+// Adds a number's digits to the amounts in their columns, and carries nothing.
+fn add_to_columns(edit amounts: List<Int>, addend: Number) {
+  claim worth(amounts) == worth(old amounts) + addend.value()
+
+  amounts.grow_to(addend.width(), 0)
+  for place, digit in addend.digits {
+    invariant amounts.size == max((old amounts).size, addend.width())
+    invariant every at in 0..amounts.size {
+      amounts[at] == ((old amounts).get(at) else 0) + if at < place { addend.digits[at] } else { 0 }
+    }
+
+    amounts[place] += digit
+  }
+
+  proof columns_add_up(old amounts, addend.digits, amounts, amounts.size)
+  proof number.blanks_are_worthless(old amounts, amounts.size)
+  proof number.blanks_are_worthless(addend.digits, amounts.size)
+}
+
+pub fn work(addends: [Number]) -> Working {
+  claim result.sum.number.value() == addends.sum(addend => addend.value())
+
+  var amounts = List<Int>()
+  for at, addend in addends {
+    invariant worth(amounts) == addends[..at].sum(each => each.value())
+
+    add_to_columns(edit amounts, addend)
+  }
+
+  Working { addends, sum: carrying.work(amounts) }
+}
+
+proof fn columns_add_up(a: [Int], b: [Int], sums: [Int], width: Int) {
+  require width <= sums.size
+  require every place in 0..width { sums[place] == (a.get(place) else 0) + (b.get(place) else 0) }
+  claim worth_below(sums, width) == worth_below(a, width) + worth_below(b, width)
+}
