@@ -41,6 +41,46 @@ pub fn Number.from_digits(take digits: List<Digit>) -> Number {
   if digits.is_empty() { Number.zero() } else { Number { digits } }
 }
 
+// Writes all of an amount's digits to the left of those that are there.
+fn write_out(edit digits: List<Digit>, amount: Int) {
+  require amount >= 0
+  claim worth(digits) == worth(old digits) + amount * 10.power((old digits).size)
+  claim if amount <= 9 { digits.size == (old digits).size + 1 }
+
+  var rest = amount
+  while rest > 9 {
+    invariant worth(digits) + rest * 10.power(digits.size)
+      == worth(old digits) + amount * 10.power((old digits).size)
+    invariant if amount <= 9 { rest == amount and digits.size == (old digits).size }
+
+    proof worth_of_push(digits, rest % 10)
+    digits.push(rest % 10)
+    rest /= 10
+  }
+
+  proof worth_of_push(digits, rest)
+  digits.push(rest)
+}
+
+// Reads off what's written under each column, side by side. So 11 and 15 read as 1115.
+pub fn Number.from_written(written: [Int]) -> Number {
+  claim if every place in 0..written.size - 1 { written[place] <= 9 } {
+    result.value() == worth(written)
+  }
+
+  var digits = List<Digit>()
+  for place, amount in written {
+    invariant if every at in 0..written.size - 1 { written[at] <= 9 } {
+      worth(digits) == worth_below(written, place)
+        and (place == written.size or digits.size == place)
+    }
+
+    write_out(edit digits, amount)
+  }
+
+  Number.from_digits(digits)
+}
+
 // A blank column, to the left of the number, counts as 0.
 pub fn Number.digit(self, place: Size) -> Digit { @digits.get(place) else 0 }
 
