@@ -86,6 +86,17 @@ pub fn Number.digit(self, place: Size) -> Digit { @digits.get(place) else 0 }
 
 pub fn Number.width(self) -> Size { @digits.size }
 
+// Writes zeros after the number.
+pub fn Number.shifted(self, places: Size) -> Number {
+  claim result.value() == @value() * 10.power(places)
+
+  var digits = List<Digit>.filled(places, 0)
+  proof zeros_are_worthless(digits, places)
+  proof worth_of_join(digits, @digits, @width())
+  digits.extend(@digits)
+  Number.from_digits(digits)
+}
+
 pub fn Number.is_less(self, other: Number) -> Bool {
   claim result == (@value() < other.value())
 
@@ -146,4 +157,27 @@ pub proof fn worth_of_push(columns: [Int], top: Int) {
   claim worth(columns + [top]) == worth(columns) + top * 10.power(columns.size)
 
   same_columns(columns + [top], columns, columns.size)
+}
+
+pub proof fn zeros_are_worthless(columns: [Int], width: Int) {
+  require every column in columns { column == 0 }
+  claim worth_below(columns, width) == 0
+}
+
+proof fn worth_of_join(low: [Int], high: [Int], width: Int) {
+  require 0 <= width <= high.size
+  claim worth_below(low + high, low.size + width)
+    == worth(low) + worth_below(high, width) * 10.power(low.size)
+
+  if width == 0 {
+    same_columns(low + high, low, low.size)
+  } else {
+    worth_of_join(low, high, width - 1)
+    powers_multiply(low.size, width - 1)
+  }
+}
+
+proof fn powers_multiply(a: Int, b: Int) {
+  require a >= 0, b >= 0
+  claim 10.power(a + b) == 10.power(a) * 10.power(b)
 }
