@@ -17,7 +17,11 @@ pub spec fn worth_below(columns: [Int], width: Int) -> Int {
 
 pub spec fn worth(columns: [Int]) -> Int { worth_below(columns, columns.size) }
 
-pub spec fn Number.value(self) -> Int { worth(@digits) }
+pub spec fn Number.value(self) -> Int {
+  claim result >= 0 by { fits_its_columns(@digits, @digits.size) }
+
+  worth(@digits)
+}
 
 pub fn Number.zero() -> Number {
   claim result.value() == 0
@@ -25,7 +29,12 @@ pub fn Number.zero() -> Number {
   Number { digits: [0] }
 }
 
-pub fn Number.is_zero(self) -> Bool { @digits == [0] }
+pub fn Number.is_zero(self) -> Bool {
+  claim result == (@value() == 0)
+
+  proof fits_its_columns(@digits, @width() - 1)
+  @digits == [0]
+}
 
 // Drops any leading zeros.
 pub fn Number.from_digits(take digits: List<Digit>) -> Number {
@@ -92,6 +101,16 @@ pub fn Number.shifted(self, places: Size) -> Number {
 
   var digits = List<Digit>.filled(places, 0)
   proof zeros_are_worthless(digits, places)
+  proof worth_of_join(digits, @digits, @width())
+  digits.extend(@digits)
+  Number.from_digits(digits)
+}
+
+// Writes one more digit after the number.
+pub fn Number.followed_by(self, digit: Digit) -> Number {
+  claim result.value() == @value() * 10 + digit
+
+  var digits: List<Digit> = [digit]
   proof worth_of_join(digits, @digits, @width())
   digits.extend(@digits)
   Number.from_digits(digits)
@@ -180,4 +199,10 @@ proof fn worth_of_join(low: [Int], high: [Int], width: Int) {
 proof fn powers_multiply(a: Int, b: Int) {
   require a >= 0, b >= 0
   claim 10.power(a + b) == 10.power(a) * 10.power(b)
+}
+
+pub proof fn one_column_changes(before: [Int], after: [Int], place: Int, width: Int) {
+  require 0 <= place < before.size, after == before.with_item_at(place, after.get(place) else 0)
+  claim worth_below(after, width) - worth_below(before, width)
+    == if place < width { (after[place] - before[place]) * 10.power(place) } else { 0 }
 }

@@ -23,7 +23,7 @@ fn change(edit tops: List<Int>, place: Size, amount: Int) -> Change {
 
   before = tops[place]
   tops[place] += amount
-  proof one_column_changes(old tops, tops, place, tops.size)
+  proof number.one_column_changes(old tops, tops, place, tops.size)
   Change { place, before, after: tops[place] }
 }
 
@@ -99,12 +99,6 @@ pub fn work(top: Number, bottom: Number) -> Working? {
 // What a column gains once a ten has been passed down from `lender` as far as `reached`.
 spec fn passed_down(place: Int, reached: Int, lender: Int) -> Int {
   (if reached <= place < lender { 10 } else { 0 }) - (if reached < place <= lender { 1 } else { 0 })
-}
-
-proof fn one_column_changes(before: [Int], after: [Int], place: Int, width: Int) {
-  require 0 <= place < before.size, after == before.with_item_at(place, after.get(place) else 0)
-  claim worth_below(after, width) - worth_below(before, width)
-    == if place < width { (after[place] - before[place]) * 10.power(place) } else { 0 }
 }
 
 proof fn nothing_to_borrow(tops: [Int], bottoms: [Int], place: Int) {
