@@ -2,6 +2,7 @@ import cli
 import io
 import system
 import ./problem
+import ./working
 
 // Works a written sum as on paper.
 data Options {
@@ -29,7 +30,10 @@ fn main() -> u8 {
   options = cli.read<Options>("arithmetic") catch e { return cli.report(e) }
   typed = typed_text(options.words) catch e { return stop(bad_input, "{e}") }
   exercise = problem.parse(typed) catch refusal { return stop(bad_input, refusal.message) }
-  io.with_stdout(add => add("{exercise.problem}\n")) catch e { return stop(output_lost, "{e}") }
+  answer = working.correct(exercise.problem).answer()
+  io.with_stdout(add => add("{exercise.problem} = {answer}\n")) catch e {
+    return stop(output_lost, "{e}")
+  }
 
   0
 }

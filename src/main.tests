@@ -9,7 +9,7 @@ fn refused(message: Str) -> CommandResult {
 
 test "a problem may be several words, or come from standard input" with scenarios {
   with_tool(() => {
-    expected = CommandResult { stdout: "503 − 278\n" }
+    expected = CommandResult { stdout: "503 − 278 = 225\n" }
     expect run_command("503-278") == expected
     expect run_command("503 - 278") == expected
     expect run_command("503 -278") == expected
@@ -22,5 +22,14 @@ test "a problem that can't be worked is refused" with scenarios {
     expect run_command("7 / 0") == refused("nothing can be divided by zero")
     expect run_command("").exit_code == 2
     expect run_command("--help").stdout.contains("usage")
+  })
+}
+
+test "each operation is answered" with scenarios {
+  with_tool(() => {
+    expect run_command("958 + 67 + 5").stdout == "958 + 67 + 5 = 1030\n"
+    expect run_command("347 x 26").stdout == "347 × 26 = 9022\n"
+    expect run_command("4239 / 7").stdout == "4239 ÷ 7 = 605 r 4\n"
+    expect run_command("3 / 7").stdout == "3 ÷ 7 = 0 r 3\n"
   })
 }

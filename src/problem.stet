@@ -48,6 +48,15 @@ pub fn Problem.numbers(self) -> List<Number> {
   }
 }
 
+// Why the problem has no answer in whole numbers, or none if it has one.
+pub fn Problem.refusal(self) -> Refusal? {
+  match self {
+    :subtract(top, bottom) if top.is_less(bottom) => :below_zero
+    :divide(_, divisor) if divisor.is_zero() => :division_by_zero
+    else => none
+  }
+}
+
 pub Problem is Shown {
   fn text(self) -> Text {
     @numbers().map(each => "{each}").join(" {@operation().sign} ")
@@ -83,13 +92,16 @@ fn parse_problem(text: Str) -> Problem {
 
   if signs.any(sign => sign != operation) { fail Refusal.mixed_operations }
 
-  match (operation, numbers[..]) {
+  problem: Problem = match (operation, numbers[..]) {
     (:addition, _) => :add(numbers)
-    (:subtraction, [a, b]) => if a.is_less(b) { fail Refusal.below_zero } else { :subtract(a, b) }
+    (:subtraction, [a, b]) => :subtract(a, b)
     (:multiplication, [a, b]) => :multiply(a, b)
-    (:division, [a, b]) => if b.is_zero() { fail Refusal.division_by_zero } else { :divide(a, b) }
+    (:division, [a, b]) => :divide(a, b)
     else => fail Refusal.too_many_numbers
   }
+
+  if problem.refusal() is some(reason) { fail reason }
+  problem
 }
 
 fn parse_answer(text: Str, operation: Operation) -> Answer? {

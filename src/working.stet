@@ -1,0 +1,46 @@
+// Works any problem by its written method.
+import ./addition
+import ./division
+import ./multiplication
+import ./problem { Answer, Problem }
+import ./subtraction
+
+pub type Working =
+  | addition(addition.Working)
+  | subtraction(subtraction.Working)
+  | multiplication(multiplication.Working)
+  | division(division.Working)
+
+pub spec fn is_exact(problem: Problem, answer: Answer) -> Bool {
+  value = answer.number.value()
+  remainder = answer.remainder.value()
+  match problem {
+    :add(addends) => value == addends.sum(addend => addend.value()) and remainder == 0
+    :subtract(top, bottom) => value == top.value() - bottom.value() and remainder == 0
+    :multiply(top, bottom) => value == top.value() * bottom.value() and remainder == 0
+    :divide(dividend, divisor) =>
+      value * divisor.value() + remainder == dividend.value() and 0 <= remainder < divisor.value()
+  }
+}
+
+pub fn Working.answer(self) -> Answer {
+  match self {
+    :addition(working) => Answer { number: working.sum.number }
+    :subtraction(working) => Answer { number: working.difference }
+    :multiplication(working) => Answer { number: working.total.sum.number }
+    :division(working) => Answer { number: working.quotient, remainder: working.remainder }
+  }
+}
+
+pub fn correct(problem: Problem) -> Working {
+  require problem.refusal() is none
+  claim is_exact(problem, result.answer())
+
+  match problem {
+    :add(addends) => :addition(addition.work(addends))
+    :subtract(top, bottom) =>
+      :subtraction(subtraction.work(top, bottom) else panic("it was refused"))
+    :multiply(top, bottom) => :multiplication(multiplication.work(top, bottom))
+    :divide(dividend, divisor) => :division(division.work(dividend, divisor))
+  }
+}
