@@ -1,6 +1,7 @@
 // Column addition, of any count of numbers.
 import ./carrying
 import ./number { Number, worth, worth_below }
+import ./slips { Slip }
 
 pub data Working { addends: List<Number>, sum: carrying.Line }
 
@@ -23,8 +24,10 @@ fn add_to_columns(edit amounts: List<Int>, addend: Number) {
   proof number.blanks_are_worthless(addend.digits, amounts.size)
 }
 
-pub fn work(addends: [Number]) -> Working {
-  claim result.sum.number.value() == addends.sum(addend => addend.value())
+pub fn work(addends: [Number], slip: Slip? = none) -> Working {
+  claim if slip is none {
+    result.sum.number.value() == addends.sum(addend => addend.value())
+  }
 
   var amounts = List<Int>()
   for at, addend in addends {
@@ -33,7 +36,7 @@ pub fn work(addends: [Number]) -> Working {
     add_to_columns(edit amounts, addend)
   }
 
-  Working { addends, sum: carrying.work(amounts) }
+  Working { addends, sum: carrying.work(amounts, slip) }
 }
 
 proof fn columns_add_up(a: [Int], b: [Int], sums: [Int], width: Int) {

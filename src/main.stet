@@ -1,7 +1,9 @@
 import cli
 import io
 import system
+import ./diagnosis
 import ./problem
+import ./report
 import ./working
 
 // Works a written sum as on paper.
@@ -31,9 +33,14 @@ fn main() -> u8 {
   typed = typed_text(options.words) catch e { return stop(bad_input, "{e}") }
   exercise = problem.parse(typed) catch refusal { return stop(bad_input, refusal.message) }
   answer = working.correct(exercise.problem).answer()
-  io.with_stdout(add => add("{exercise.problem} = {answer}\n")) catch e {
-    return stop(output_lost, "{e}")
+  var text = "{exercise.problem} = {answer}\n"
+  if exercise.pupil_answer is some(pupil) {
+    verdict = diagnosis.judge(exercise.problem, answer, pupil)
+    text.add("{report.headline(pupil, verdict)}\n")
+    for line in report.blame_lines(verdict) { text.add("  {line}\n") }
   }
+
+  io.with_stdout(add => add(text)) catch e { return stop(output_lost, "{e}") }
 
   0
 }

@@ -33,3 +33,16 @@ test "each operation is answered" with scenarios {
     expect run_command("3 / 7").stdout == "3 ÷ 7 = 0 r 3\n"
   })
 }
+
+test "the pupil's answer is judged" with scenarios {
+  with_tool(() => {
+    expect run_command("58 + 67 = 125").stdout == "58 + 67 = 125\nThe pupil's answer is right.\n"
+    expect run_command("58 + 67 = 9").stdout
+      == "58 + 67 = 125\nThe pupil's answer, 9, is wrong. No slip in the catalog gives it.\n"
+    expect run_command("58 + 67 = 25").stdout.lines() == [
+      "58 + 67 = 125",
+      "The pupil's answer, 25, is wrong. This slip gives it:",
+      "  drops-last-carry: Writes only one digit of the last column's total.",
+    ]
+  })
+}

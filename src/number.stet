@@ -206,3 +206,30 @@ pub proof fn one_column_changes(before: [Int], after: [Int], place: Int, width: 
   claim worth_below(after, width) - worth_below(before, width)
     == if place < width { (after[place] - before[place]) * 10.power(place) } else { 0 }
 }
+
+pub proof fn only_one_spelling(a: Number, b: Number) {
+  claim (a.value() == b.value()) == (a == b)
+
+  spec width = max(a.digits.size, b.digits.size)
+  blanks_are_worthless(a.digits, width)
+  blanks_are_worthless(b.digits, width)
+  if a.value() == b.value() {
+    same_worth(a.digits, b.digits, width)
+    prove (a.digits.get(width - 1) else 0) == (b.digits.get(width - 1) else 0)
+    prove a.digits.size == b.digits.size
+    prove every place in 0..width { a.digits[place] == b.digits[place] }
+  }
+}
+
+proof fn same_worth(a: [Int], b: [Int], width: Int) {
+  require every digit in a { 0 <= digit <= 9 }, every digit in b { 0 <= digit <= 9 }
+  require worth_below(a, width) == worth_below(b, width)
+  claim every place in 0..width { (a.get(place) else 0) == (b.get(place) else 0) }
+
+  if width > 0 {
+    fits_its_columns(a, width - 1)
+    fits_its_columns(b, width - 1)
+    prove (a.get(width - 1) else 0) == (b.get(width - 1) else 0)
+    same_worth(a, b, width - 1)
+  }
+}

@@ -1,7 +1,9 @@
-// Works any problem by its written method.
+// Works any problem by its written method, correctly or with a slip.
 import ./addition
 import ./division
 import ./multiplication
+import ./number { Number }
+import ./slips { Slip }
 import ./problem { Answer, Problem }
 import ./subtraction
 
@@ -42,5 +44,24 @@ pub fn correct(problem: Problem) -> Working {
       :subtraction(subtraction.work(top, bottom) else panic("it was refused"))
     :multiply(top, bottom) => :multiplication(multiplication.work(top, bottom))
     :divide(dividend, divisor) => :division(division.work(dividend, divisor))
+  }
+}
+
+// Numbers that are lined up on the left are worked as if the shorter ones ended in zeros.
+fn as_lined_up(numbers: [Number], slip: Slip) -> List<Number> {
+  if slip is not :lines_up_left { return copy numbers }
+  width = numbers.map(each => each.width()).max() else panic("a problem has numbers")
+  numbers.map(each => each.shifted(width - each.width()))
+}
+
+// The working of a pupil who makes this slip at every chance. Returns none if it's a slip of
+// another operation.
+pub fn mistaken(problem: Problem, slip: Slip) -> Working? {
+  if not slip.operations.has(problem.operation()) { return none }
+
+  numbers = as_lined_up(problem.numbers(), slip)
+  match problem {
+    :add(_) => :addition(addition.work(numbers, slip))
+    else => none
   }
 }
