@@ -26,3 +26,27 @@ test "slips in addition" {
   expect verdict_on("58 + 67 = 161") == "carries-wrong-digit"
   expect verdict_on("345 + 12 = 465") == "lines-up-left"
 }
+
+test "slips in subtraction" {
+  expect verdict_on("642 - 278 = 436") == "smaller-from-larger"
+  expect verdict_on("642 - 278 = 400") == "zero-when-short"
+  expect verdict_on("642 - 278 = 474") == "forgets-to-reduce"
+  expect verdict_on("642 - 278 = 920") == "adds-instead"
+  expect verdict_on("642 - 27 = 372") == "lines-up-left"
+  expect verdict_on("630 - 278 = 368") == "zero-minus-n-is-n"
+  expect verdict_on("630 - 278 = 360") == "zero-minus-n-is-zero"
+}
+
+test "slips in borrowing across zeros" {
+  expect verdict_on("7003 - 1278 = 5835") == "stops-at-zero zeros-stay-ten"
+  expect verdict_on("7003 - 1278 = 5825") == "zero-becomes-nine"
+  expect verdict_on("7003 - 1278 = 6725") == "nines-for-free"
+  expect verdict_on("7003 - 1278 = 3835") == "skips-over-zero"
+  expect verdict_on("503 - 278 = 325") == "zero-becomes-nine nines-for-free"
+  expect verdict_on("500 - 203 = 2107") == "zeros-stay-ten"
+}
+
+test "a slip that leaves the pupil stuck gives no answer" {
+  expect working.mistaken(problems.parse("103 - 78").problem, :skips_over_zero) is none
+  expect working.mistaken(problems.parse("103 - 78").problem, :lines_up_left) is none
+}

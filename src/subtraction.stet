@@ -1,10 +1,12 @@
 // Column subtraction by decomposition: a column that's short breaks a ten from its left.
 import ./number { Digit, Number, worth, worth_below }
+import ./slips { Slip }
 
 // A digit of the top number that's crossed out and rewritten.
 pub data Change { place: Size, before: Int, after: Int }
 
-// One from the lender's column becomes ten in the receiver's.
+// One from the lender's column becomes ten in the receiver's. A slip may leave the lender as it
+// was.
 pub data Borrow { lender: Change, receiver: Change }
 
 pub data Column {
@@ -39,28 +41,85 @@ fn find_lender(tops: [Int], place: Size) -> Size? {
   none
 }
 
+fn break_ten(edit tops: List<Int>, from: Size, to: Size, lender_gain: Int) -> Borrow {
+  lender = change(edit tops, from, lender_gain)
+  Borrow { lender, receiver: change(edit tops, to, 10) }
+}
+
 // Passes a ten down from the lender, a column at a time, so that each zero on the way ends as a 9.
-fn borrow(edit tops: List<Int>, place: Size, lender: Size) -> List<Borrow> {
+fn pass_down(edit tops: List<Int>, place: Size, lender: Size, slip: Slip?) -> List<Borrow> {
   require place < lender < tops.size
-  claim worth(tops) == worth(old tops) and tops.size == (old tops).size
-  claim every at in 0..tops.size { tops[at] == (old tops)[at] + passed_down(at, place, lender) }
+  claim tops.size == (old tops).size
+  claim if slip is none {
+    worth(tops) == worth(old tops)
+      and every at in 0..tops.size { tops[at] == (old tops)[at] + passed_down(at, place, lender) }
+  }
 
   var borrows = List<Borrow>()
   for to in reverse place..lender {
-    invariant worth(tops) == worth(old tops) and tops.size == (old tops).size
-    invariant every at in 0..tops.size { tops[at] == (old tops)[at] + passed_down(at, to, lender) }
+    invariant tops.size == (old tops).size
+    invariant if slip is none {
+      worth(tops) == worth(old tops)
+        and every at in 0..tops.size { tops[at] == (old tops)[at] + passed_down(at, to, lender) }
+    }
 
-    lent = change(edit tops, to + 1, -1)
-    borrows.push(Borrow { lender: lent, receiver: change(edit tops, to, 10) })
+    from = to + 1
+    is_reduced = match slip {
+      some(:zeros_stay_ten) => from == lender
+      some(:nines_for_free) => from < lender or to == place
+      else => true
+    }
+
+    borrows.push(break_ten(edit tops, from, to, if is_reduced { -1 } else { 0 }))
   }
 
   borrows
 }
 
-// Returns none if the bottom number is the larger.
-pub fn work(top: Number, bottom: Number) -> Working? {
-  claim (result is none) == (top.value() < bottom.value())
-  claim if result is some(working) { working.difference.value() == top.value() - bottom.value() }
+// Gets ten more into a column. Returns none if there's nowhere to get it from.
+fn borrow(edit tops: List<Int>, place: Size, slip: Slip?) -> List<Borrow>? {
+  next = place + 1
+  neighbor = try tops.get(next)
+  match slip {
+    some(:forgets_to_reduce) => [break_ten(edit tops, next, place, 0)]
+    some(:stops_at_zero) if neighbor == 0 => [break_ten(edit tops, next, place, 0)]
+    some(:zero_becomes_nine) if neighbor == 0 => [break_ten(edit tops, next, place, 9)]
+    some(:skips_over_zero) => [break_ten(edit tops, try find_lender(tops, place), place, -1)]
+    else => pass_down(edit tops, place, try find_lender(tops, place), slip)
+  }
+}
+
+// What a pupil writes under a column that's short, if her slip is not to borrow.
+fn instead_of_borrowing(top: Int, bottom: Digit, slip: Slip?) -> Int? {
+  match try slip {
+    :smaller_from_larger => bottom - top
+    :zero_when_short => 0
+    :zero_minus_n_is_n if top == 0 => bottom
+    :zero_minus_n_is_zero if top == 0 => 0
+    else => none
+  }
+}
+
+fn subtract_column(edit tops: List<Int>, place: Size, bottom: Digit, slip: Slip?) -> Column? {
+  var borrows = List<Borrow>()
+  if tops[place] < bottom {
+    if instead_of_borrowing(tops[place], bottom, slip) is some(written) {
+      return Column { borrows, top: replace(edit tops[place], written), bottom, written }
+    }
+
+    borrows = try borrow(edit tops, place, slip)
+  }
+
+  subtracted = change(edit tops, place, -bottom)
+  Column { borrows, top: subtracted.before, bottom, written: subtracted.after }
+}
+
+// Returns none if a column has nothing to borrow from, as when the bottom number is the larger.
+pub fn work(top: Number, bottom: Number, slip: Slip? = none) -> Working? {
+  claim if slip is none { (result is none) == (top.value() < bottom.value()) }
+  claim if slip is none and result is some(working) {
+    working.difference.value() == top.value() - bottom.value()
+  }
 
   // Each column of `tops` is replaced by its digit of the answer, from the right.
   width = max(top.width(), bottom.width())
@@ -69,30 +128,25 @@ pub fn work(top: Number, bottom: Number) -> Working? {
   proof number.blanks_are_worthless(top.digits, width)
   proof number.blanks_are_worthless(bottom.digits, width)
   for place in 0..width {
-    invariant tops.size == width and every digit in tops { 0 <= digit <= 9 }
-    invariant worth(tops) == top.value() - worth_below(bottom.digits, place)
-
-    taken = bottom.digit(place)
-    var borrows = List<Borrow>()
-    if tops[place] < taken {
-      lender = find_lender(tops, place) else {
-        proof nothing_to_borrow(tops, bottom.digits, place)
-        return none
-      }
-
-      borrows = borrow(edit tops, place, lender)
+    invariant tops.size == width
+    invariant if slip is none {
+      every digit in tops { 0 <= digit <= 9 }
     }
 
-    subtracted = change(edit tops, place, -taken)
-    columns.push(Column {
-      borrows,
-      top: subtracted.before,
-      bottom: taken,
-      written: subtracted.after,
-    })
+    invariant if slip is none {
+      worth(tops) == top.value() - worth_below(bottom.digits, place)
+    }
+
+    spec before = tops
+    column = subtract_column(edit tops, place, bottom.digit(place), slip) else {
+      proof if slip is none { nothing_to_borrow(before, bottom.digits, place) }
+      return none
+    }
+
+    columns.push(column)
   }
 
-  proof number.fits_its_columns(tops, width)
+  proof if slip is none { number.fits_its_columns(tops, width) }
   Working { top, bottom, columns, difference: Number.from_written(tops) }
 }
 

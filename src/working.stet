@@ -55,13 +55,15 @@ fn as_lined_up(numbers: [Number], slip: Slip) -> List<Number> {
 }
 
 // The working of a pupil who makes this slip at every chance. Returns none if it's a slip of
-// another operation.
+// another operation, or if it leaves her stuck, with nothing to borrow from.
 pub fn mistaken(problem: Problem, slip: Slip) -> Working? {
   if not slip.operations.has(problem.operation()) { return none }
 
   numbers = as_lined_up(problem.numbers(), slip)
   match problem {
     :add(_) => :addition(addition.work(numbers, slip))
+    _ if slip is :adds_instead => :addition(addition.work(numbers))
+    :subtract(_, _) => :subtraction(try subtraction.work(numbers[0], numbers[1], slip))
     else => none
   }
 }
