@@ -1,6 +1,6 @@
 // The walk from the ones leftward that addition and multiplication share: total a column, write a
 // digit, and carry the rest.
-import ./number { Number, worth, worth_below }
+import ./number { Digit, Number, worth, worth_below }
 import ./slips { Slip }
 
 pub data Column {
@@ -24,9 +24,10 @@ fn settle(total: Size, is_last: Bool, slip: Slip?) -> Column {
   Column { total, written, carry }
 }
 
-// `amounts` has what each column comes to before anything is carried into it.
-pub fn work(amounts: [Int], slip: Slip? = none) -> Line {
-  claim if slip is none { result.number.value() == worth(amounts) }
+// `amounts` has what each column comes to before anything is carried into it. A carry counts
+// `carry_weight` times, for the pupil who adds it to a digit before she multiplies.
+pub fn work(amounts: [Int], slip: Slip? = none, carry_weight: Digit = 1) -> Line {
+  claim if slip is none and carry_weight == 1 { result.number.value() == worth(amounts) }
 
   var columns = List<Column>(), written = List<Int>(), carry: Size = 0
   for place, amount in amounts {
@@ -35,11 +36,11 @@ pub fn work(amounts: [Int], slip: Slip? = none) -> Line {
       every at in 0..min(place, amounts.size - 1) { written[at] <= 9 }
     }
 
-    invariant if slip is none {
+    invariant if slip is none and carry_weight == 1 {
       worth(written) + carry * 10.power(place) == worth_below(amounts, place)
     }
 
-    column = settle(amount + carry, is_last: place == amounts.size - 1, slip)
+    column = settle(amount + carry * carry_weight, is_last: place == amounts.size - 1, slip)
     proof number.worth_of_push(written, column.written)
     written.push(column.written)
     carry = column.carry

@@ -50,3 +50,17 @@ test "a slip that leaves the pupil stuck gives no answer" {
   expect working.mistaken(problems.parse("103 - 78").problem, :skips_over_zero) is none
   expect working.mistaken(problems.parse("103 - 78").problem, :lines_up_left) is none
 }
+
+test "slips in multiplication" {
+  expect verdict_on("47 x 6 = 242") == "forgets-carries"
+  expect verdict_on("47 x 6 = 82") == "drops-last-carry"
+  expect verdict_on("47 x 6 = 2442") == "writes-whole-totals"
+  expect verdict_on("47 x 6 = 264") == "carries-wrong-digit"
+  expect verdict_on("47 x 6 = 482") == "adds-carry-first"
+  expect verdict_on("47 x 6 = 53") == "adds-instead"
+  expect verdict_on("407 x 6 = 2502") == "times-zero-is-same"
+  expect verdict_on("47 x 26 = 376") == "no-placeholders"
+  expect verdict_on("47 x 26 = 282") == "stops-after-one-row"
+  expect verdict_on("524 x 34 = 1576") == "column-by-column"
+  expect verdict_on("47 x 26 = 1122") == "adds-rows-without-carries"
+}

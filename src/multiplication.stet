@@ -2,34 +2,78 @@
 import ./addition
 import ./carrying
 import ./number { Digit, Number, worth_below }
+import ./slips { Slip }
+
+// Two digits that are multiplied, by their places in the top and bottom numbers.
+pub data Pair { top: Size, bottom: Size }
 
 // The top number times one digit, written after `shift` placeholder zeros.
-pub data Row { digit: Digit, shift: Size, line: carrying.Line }
+pub data Row { shift: Size, line: carrying.Line }
 
 pub data Working { top: Number, bottom: Number, rows: List<Row>, total: addition.Working }
 
-pub fn times_digit(top: Number, factor: Digit) -> carrying.Line {
-  claim result.number.value() == top.value() * factor
+pub fn times_digit(top: Number, factor: Digit, slip: Slip? = none) -> carrying.Line {
+  claim if slip is none { result.number.value() == top.value() * factor }
 
-  products: List<Int> = top.digits.map(digit => digit * factor)
-  proof columns_scale(top.digits, factor, products, products.size)
-  carrying.work(products)
+  products: List<Int> = top.digits.map(digit => table_fact(digit, factor, slip))
+  proof if slip is none { columns_scale(top.digits, factor, products, products.size) }
+  carrying.work(
+    products,
+    slip,
+    carry_weight: if slip is some(:adds_carry_first) { factor } else { 1 },
+  )
 }
 
-pub fn work(top: Number, bottom: Number) -> Working {
-  claim result.total.sum.number.value() == top.value() * bottom.value()
+pub fn table_fact(a: Digit, b: Digit, slip: Slip?) -> Int {
+  if slip is some(:times_zero_is_same) and a * b == 0 { a + b } else { a * b }
+}
 
-  var rows = List<Row>(), addends = List<Number>()
-  for place, digit in bottom.digits {
-    invariant addends.sum(addend => addend.value())
-      == top.value() * worth_below(bottom.digits, place)
+// Which digits are multiplied in this column of this row.
+pub fn pair_at(top: Number, bottom: Number, row: Size, place: Size, slip: Slip?) -> Pair {
+  if slip is not some(:column_by_column) { return Pair { top: place, bottom: row } }
 
-    row = Row { digit, shift: place, line: times_digit(top, digit) }
-    addends.push(row.line.number.shifted(row.shift))
-    rows.push(row)
+  // Once the shorter number runs out, the pupil goes on using its first digit.
+  Pair { top: min(place, top.width() - 1), bottom: min(place, bottom.width() - 1) }
+}
+
+fn column_by_column(top: Number, bottom: Number) -> carrying.Line {
+  carrying.work(List<Int>.filled_by(max(top.width(), bottom.width()), place => {
+    pair = pair_at(top, bottom, 0, place, :column_by_column)
+    top.digits[pair.top] * bottom.digits[pair.bottom]
+  }))
+}
+
+pub fn work(top: Number, bottom: Number, slip: Slip? = none) -> Working {
+  claim if slip is none {
+    result.total.sum.number.value() == top.value() * bottom.value()
   }
 
-  Working { top, bottom, rows, total: addition.work(addends) }
+  row_count = if slip is some(:stops_after_one_row | :column_by_column) {
+    1
+  } else {
+    bottom.width()
+  }
+
+  var rows = List<Row>(), addends = List<Number>()
+  for place in 0..row_count {
+    invariant if slip is none {
+      addends.sum(addend => addend.value()) == top.value() * worth_below(bottom.digits, place)
+    }
+
+    line = if slip is some(:column_by_column) {
+      column_by_column(top, bottom)
+    } else {
+      times_digit(top, bottom.digits[place], slip)
+    }
+
+    shift = if slip is some(:no_placeholders) { 0 } else { place }
+    addends.push(line.number.shifted(shift))
+    rows.push(Row { shift, line })
+  }
+
+  // The other slips in carrying are made in the rows, and the rows are then added correctly.
+  total_slip: Slip? = if slip is some(:adds_rows_without_carries) { :forgets_carries } else { none }
+  Working { top, bottom, rows, total: addition.work(addends, total_slip) }
 }
 
 proof fn columns_scale(columns: [Int], factor: Int, products: [Int], width: Int) {

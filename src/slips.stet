@@ -1,23 +1,29 @@
 // The catalog of slips. Each written method knows how to make the ones that belong to it.
 import ./problem { Operation }
 
-pub table Slip         | operations: [Operation]   | description: Str {
-  forgets_carries      | [:addition]               | "Writes each column's last digit, but never carries."
-  drops_last_carry     | [:addition]               | "Writes only one digit of the last column's total."
-  writes_whole_totals  | [:addition]               | "Writes each column's whole total instead of carrying."
-  carries_wrong_digit  | [:addition]               | "Writes the tens digit and carries the ones digit."
-  lines_up_left        | [:addition, :subtraction] | "Lines the numbers up on the left instead of the right."
-  adds_instead         | [:subtraction]            | "Misreads the sign, and adds."
-  smaller_from_larger  | [:subtraction]            | "Takes the smaller digit from the larger, whichever is on top."
-  zero_when_short      | [:subtraction]            | "Writes 0 when the top digit is too small, instead of borrowing."
-  zero_minus_n_is_n    | [:subtraction]            | "Copies the bottom digit when the top digit is 0."
-  zero_minus_n_is_zero | [:subtraction]            | "Writes 0 when the top digit is 0."
-  forgets_to_reduce    | [:subtraction]            | "Borrows ten, but doesn't reduce the digit that lent it."
-  stops_at_zero        | [:subtraction]            | "Borrows from a 0 without changing it, or anything to its left."
-  zero_becomes_nine    | [:subtraction]            | "Borrows from a 0 by making it 9, and goes no further left."
-  nines_for_free       | [:subtraction]            | "Borrows across zeros, but doesn't reduce the digit beyond them."
-  zeros_stay_ten       | [:subtraction]            | "Borrows across zeros, but leaves each as 10 instead of 9."
-  skips_over_zero      | [:subtraction]            | "Borrows from the digit beyond the zeros, and leaves them as 0."
+pub table Slip              | operations: [Operation]         | description: Str {
+  forgets_carries           | [:addition, :multiplication]    | "Writes each column's last digit, but never carries."
+  drops_last_carry          | [:addition, :multiplication]    | "Writes only one digit of the last column's total."
+  writes_whole_totals       | [:addition, :multiplication]    | "Writes each column's whole total instead of carrying."
+  carries_wrong_digit       | [:addition, :multiplication]    | "Writes the tens digit and carries the ones digit."
+  lines_up_left             | [:addition, :subtraction]       | "Lines the numbers up on the left instead of the right."
+  adds_instead              | [:subtraction, :multiplication] | "Misreads the sign, and adds."
+  smaller_from_larger       | [:subtraction]                  | "Takes the smaller digit from the larger, whichever is on top."
+  zero_when_short           | [:subtraction]                  | "Writes 0 when the top digit is too small, instead of borrowing."
+  zero_minus_n_is_n         | [:subtraction]                  | "Copies the bottom digit when the top digit is 0."
+  zero_minus_n_is_zero      | [:subtraction]                  | "Writes 0 when the top digit is 0."
+  forgets_to_reduce         | [:subtraction]                  | "Borrows ten, but doesn't reduce the digit that lent it."
+  stops_at_zero             | [:subtraction]                  | "Borrows from a 0 without changing it, or anything to its left."
+  zero_becomes_nine         | [:subtraction]                  | "Borrows from a 0 by making it 9, and goes no further left."
+  nines_for_free            | [:subtraction]                  | "Borrows across zeros, but doesn't reduce the digit beyond them."
+  zeros_stay_ten            | [:subtraction]                  | "Borrows across zeros, but leaves each as 10 instead of 9."
+  skips_over_zero           | [:subtraction]                  | "Borrows from the digit beyond the zeros, and leaves them as 0."
+  no_placeholders           | [:multiplication]               | "Starts every row in the ones column, with no placeholder zeros."
+  stops_after_one_row       | [:multiplication]               | "Multiplies by the ones digit only."
+  column_by_column          | [:multiplication]               | "Multiplies ones by ones and tens by tens, as if adding."
+  adds_carry_first          | [:multiplication]               | "Adds the carry to the next digit before multiplying it."
+  times_zero_is_same        | [:multiplication]               | "Thinks that a digit times 0 is that digit."
+  adds_rows_without_carries | [:multiplication]               | "Gets each row right, but doesn't carry when adding them up."
 }
 
 // The name that's printed and typed.
