@@ -64,3 +64,18 @@ test "slips in multiplication" {
   expect verdict_on("524 x 34 = 1576") == "column-by-column"
   expect verdict_on("47 x 26 = 1122") == "adds-rows-without-carries"
 }
+
+test "slips in division" {
+  expect verdict_on("4239 / 7 = 65 r 4") == "skips-zeros"
+  expect verdict_on("4239 / 7 = 60 r 3") == "stops-early"
+  expect verdict_on("4239 / 7 = 605") == "drops-remainder"
+  expect verdict_on("4239 / 7 = 604 r 11") == "remainder-too-big"
+  expect verdict_on("843 / 4 = 21 r 3") == "skips-zeros drops-last-zero"
+  expect verdict_on("75 / 3 = 21 r 2") == "loses-leftovers"
+  expect verdict_on("75 / 3 = 21") == "ignores-remainders"
+}
+
+test "the remainder has to match too" {
+  expect verdict_on("4239 / 7 = 605 r 4") == "right"
+  expect verdict_on(each("4239 / 7 = 605 r 3", "4239 / 7 = 65", "4239 / 7 = 65 r 5")) == ""
+}

@@ -1,11 +1,13 @@
 // Long division: bring down a digit, see how often the divisor goes in, and take that away.
 import ./multiplication
 import ./number { Digit, Number, worth, worth_below }
+import ./slips { Slip }
 import ./subtraction
 
 pub data Step {
-  part: Number,     // what was left, with the next digit brought down
-  digit: Digit,     // of the quotient
+  part: Number,  // what was left, with the next digit brought down
+  digit: Digit,  // of the quotient
+  is_written: Bool,
   product: Number,  // the divisor times that digit
   left: Number,
 }
@@ -52,40 +54,72 @@ fn Multiples.times_into(self, part: Number) -> Digit {
   digit
 }
 
-fn Multiples.take_away(self, part: Number, digit: Digit) -> Step {
-  claim result.digit == digit
-  claim result.left.value() == part.value() - @divisor.value() * digit
+fn Multiples.take_away(self, part: Number, digit: Digit) -> Number {
+  claim result.value() == part.value() - @divisor.value() * digit
 
-  product = @products[digit]
-  taken = subtraction.work(part, product) else panic("the divisor goes in that many times")
-  Step { part, digit, product, left: taken.difference }
+  taken = subtraction.work(part, @products[digit]) else panic("the divisor goes in that many times")
+  taken.difference
 }
 
-pub fn work(dividend: Number, divisor: Number) -> Working {
+// A quotient has no leading zeros, unless 0 is all of it.
+fn writes_zero(has_begun: Bool, is_last: Bool, slip: Slip?) -> Bool {
+  if not has_begun { return is_last }
+  match slip {
+    some(:skips_zeros) => false
+    some(:drops_last_zero) => not is_last
+    else => true
+  }
+}
+
+pub fn loses_leftovers(slip: Slip?) -> Bool { slip is some(:loses_leftovers | :ignores_remainders) }
+
+pub fn work(dividend: Number, divisor: Number, slip: Slip? = none) -> Working {
   require not divisor.is_zero()
-  claim result.quotient.value() * divisor.value() + result.remainder.value() == dividend.value()
-  claim 0 <= result.remainder.value() < divisor.value()
-
-  multiples = Multiples(divisor)
-  var steps = List<Step>(), left = Number.zero()
-  var digits = List<Digit>.filled(dividend.width(), 0)
-  proof number.zeros_are_worthless(digits, digits.size)
-  for place in reverse 0..dividend.width() {
-    invariant digits.size == dividend.width() and every at in 0..place { digits[at] == 0 }
-    invariant left.value() < divisor.value()
-    invariant dividend.value()
-      == worth(digits) * divisor.value()
-        + left.value() * 10.power(place)
-        + worth_below(dividend.digits, place)
-
-    part = left.followed_by(dividend.digits[place])
-    step = multiples.take_away(part, multiples.times_into(part))
-    spec before = digits
-    digits[place] = step.digit
-    proof number.one_column_changes(before, digits, place, digits.size)
-    left = step.left
-    steps.push(step)
+  claim if slip is none {
+    result.quotient.value() * divisor.value() + result.remainder.value() == dividend.value()
   }
 
-  Working { dividend, divisor, steps, quotient: Number.from_digits(digits), remainder: left }
+  claim if slip is none { 0 <= result.remainder.value() < divisor.value() }
+
+  multiples = Multiples(divisor)
+  last_place = if slip is some(:stops_early) and dividend.width() > 1 { 1 } else { 0 }
+  var steps = List<Step>(), left = Number.zero()
+  var written = List<Digit>()  // from the left
+  for place in reverse last_place..dividend.width() {
+    invariant if slip is none { left.value() < divisor.value() }
+    invariant if slip is none {
+      dividend.value()
+        == (worth(written.reversed()) * divisor.value() + left.value()) * 10.power(place)
+          + worth_below(dividend.digits, place)
+    }
+
+    has_begun = not written.is_empty()
+    is_last = place == last_place
+    if has_begun and loses_leftovers(slip) { left = Number.zero() }
+    part = left.followed_by(dividend.digits[place])
+    var digit = multiples.times_into(part)
+    if slip is some(:remainder_too_big) and is_last and digit > 0 { digit -= 1 }
+    left = multiples.take_away(part, digit)
+
+    is_written = digit > 0 or writes_zero(has_begun, is_last, slip)
+    proof one_more_digit(written, digit)
+    if is_written { written.push(digit) }
+    steps.push(Step { part, digit, is_written, product: multiples.products[digit], left })
+  }
+
+  if slip is some(:drops_remainder | :ignores_remainders) { left = Number.zero() }
+  Working {
+    dividend,
+    divisor,
+    steps,
+    quotient: Number.from_digits(written.reversed()),
+    remainder: left,
+  }
+}
+
+proof fn one_more_digit(written: [Int], digit: Int) {
+  claim worth((written + [digit]).reversed()) == worth(written.reversed()) * 10 + digit
+  prove (written + [digit]).reversed() == [digit] + written.reversed()
+
+  number.worth_of_join([digit], written.reversed(), written.size)
 }

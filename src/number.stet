@@ -183,7 +183,7 @@ pub proof fn zeros_are_worthless(columns: [Int], width: Int) {
   claim worth_below(columns, width) == 0
 }
 
-proof fn worth_of_join(low: [Int], high: [Int], width: Int) {
+pub proof fn worth_of_join(low: [Int], high: [Int], width: Int) {
   require 0 <= width <= high.size
   claim worth_below(low + high, low.size + width)
     == worth(low) + worth_below(high, width) * 10.power(low.size)

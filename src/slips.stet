@@ -24,6 +24,13 @@ pub table Slip              | operations: [Operation]         | description: Str
   adds_carry_first          | [:multiplication]               | "Adds the carry to the next digit before multiplying it."
   times_zero_is_same        | [:multiplication]               | "Thinks that a digit times 0 is that digit."
   adds_rows_without_carries | [:multiplication]               | "Gets each row right, but doesn't carry when adding them up."
+  skips_zeros               | [:division]                     | "Writes nothing, instead of 0, when the divisor doesn't go in."
+  drops_last_zero           | [:division]                     | "Leaves the final 0 off the quotient."
+  stops_early               | [:division]                     | "Never brings down the last digit."
+  loses_leftovers           | [:division]                     | "Divides each digit alone, losing what the one before left over."
+  ignores_remainders        | [:division]                     | "Divides each digit alone, and keeps no remainder, even at the end."
+  drops_remainder           | [:division]                     | "Leaves the remainder out of the answer."
+  remainder_too_big         | [:division]                     | "Makes the last digit one too small, so the remainder is too big."
 }
 
 // The name that's printed and typed.

@@ -65,6 +65,6 @@ pub fn mistaken(problem: Problem, slip: Slip) -> Working? {
     _ if slip is :adds_instead => :addition(addition.work(numbers))
     :subtract(_, _) => :subtraction(try subtraction.work(numbers[0], numbers[1], slip))
     :multiply(top, bottom) => :multiplication(multiplication.work(top, bottom, slip))
-    else => none
+    :divide(dividend, divisor) => :division(division.work(dividend, divisor, slip))
   }
 }
