@@ -1,7 +1,7 @@
 // Column addition, of any count of numbers.
 import ./carrying
 import ./number { Number, worth, worth_below }
-import ./slips { Slip }
+import ./slips { Mistake }
 
 pub data Working { addends: List<Number>, sum: carrying.Line }
 
@@ -24,8 +24,8 @@ fn add_to_columns(edit amounts: List<Int>, addend: Number) {
   proof number.blanks_are_worthless(addend.digits, amounts.size)
 }
 
-pub fn work(addends: [Number], slip: Slip? = none) -> Working {
-  claim if slip is none {
+pub fn work(addends: [Number], mistake: Mistake? = none) -> Working {
+  claim if mistake is none {
     result.sum.number.value() == addends.sum(addend => addend.value())
   }
 
@@ -36,7 +36,7 @@ pub fn work(addends: [Number], slip: Slip? = none) -> Working {
     add_to_columns(edit amounts, addend)
   }
 
-  Working { addends, sum: carrying.work(amounts, slip) }
+  Working { addends, sum: carrying.work(amounts, mistake) }
 }
 
 proof fn columns_add_up(a: [Int], b: [Int], sums: [Int], width: Int) {

@@ -1,7 +1,7 @@
 // The walk from the ones leftward that addition and multiplication share: total a column, write a
 // digit, and carry the rest.
 import ./number { Digit, Number, worth, worth_below }
-import ./slips { Slip }
+import ./slips { Mistake, Site, Slip }
 
 pub data Column {
   total: Size,    // with the carry from the column before
@@ -26,20 +26,26 @@ fn settle(total: Size, is_last: Bool, slip: Slip?) -> Column {
 
 // `amounts` has what each column comes to before anything is carried into it. A carry counts
 // `carry_weight` times, for the pupil who adds it to a digit before she multiplies.
-pub fn work(amounts: [Int], slip: Slip? = none, carry_weight: Digit = 1) -> Line {
-  claim if slip is none and carry_weight == 1 { result.number.value() == worth(amounts) }
+pub fn work(
+  amounts: [Int],
+  mistake: Mistake? = none,
+  row: Size? = none,
+  carry_weight: Digit = 1,
+) -> Line {
+  claim if mistake is none and carry_weight == 1 { result.number.value() == worth(amounts) }
 
   var columns = List<Column>(), written = List<Int>(), carry: Size = 0
   for place, amount in amounts {
     invariant written.size == place and (place < amounts.size or carry == 0)
-    invariant if slip is none {
+    invariant if mistake is none {
       every at in 0..min(place, amounts.size - 1) { written[at] <= 9 }
     }
 
-    invariant if slip is none and carry_weight == 1 {
+    invariant if mistake is none and carry_weight == 1 {
       worth(written) + carry * 10.power(place) == worth_below(amounts, place)
     }
 
+    slip = slips.made_at(mistake, Site { row, place })
     column = settle(amount + carry * carry_weight, is_last: place == amounts.size - 1, slip)
     proof number.worth_of_push(written, column.written)
     written.push(column.written)

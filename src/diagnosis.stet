@@ -1,34 +1,41 @@
 // Judges a pupil's answer, and finds the slips that would give it.
+import ./lapses
 import ./number
 import ./problem { Answer, Problem }
-import ./slips { Slip }
-import ./working { is_exact }
+import ./slips { Mistake, Slip }
+import ./working { Working, is_exact }
 
-pub type Verdict = right | wrong(slips: List<Slip>)
+pub type Verdict = right | wrong(blamed: List<Mistake>)
 
-fn reproduces(problem: Problem, slip: Slip, answer: Answer) -> Bool {
-  working.mistaken(problem, slip) is some(replay) and replay.answer() == answer
+fn reproduces(problem: Problem, mistake: Mistake, answer: Answer) -> Bool {
+  working.mistaken(problem, mistake) is some(replay) and replay.answer() == answer
 }
 
-// `correct` is the exact answer, which the caller has already worked out.
-pub fn judge(problem: Problem, correct: Answer, pupil: Answer) -> Verdict {
-  proved require is_exact(problem, correct)
+pub fn judge(problem: Problem, correct: Working, pupil: Answer) -> Verdict {
+  proved require is_exact(problem, correct.answer())
   claim (result is :right) == is_exact(problem, pupil)
   claim if result is :wrong(blamed) {
-    every slip in blamed {
-      working.mistaken(problem, slip) is some(replay) and replay.answer() == pupil
+    every mistake in blamed {
+      working.mistaken(problem, mistake) is some(replay) and replay.answer() == pupil
     }
   }
 
   claim if result is :wrong(blamed) {
     every slip in Slip.all {
-      if reproduces(problem, slip, pupil) { blamed.has(slip) }
+      if reproduces(problem, Mistake { slip }, pupil) { blamed.has(Mistake { slip }) }
     }
   }
 
-  proof only_one_answer(problem, correct, pupil)
-  if pupil == correct { return :right }
-  :wrong(Slip.all.filter(slip => reproduces(problem, slip, pupil)))
+  proof only_one_answer(problem, correct.answer(), pupil)
+  if pupil == correct.answer() { return :right }
+
+  habits = Slip.all.map(slip => Mistake { slip }).filter(habit => reproduces(problem, habit, pupil))
+
+  // A slip that's already blamed as a habit isn't listed again for one column.
+  one_offs = lapses.suspects(correct, pupil).filter(
+    lapse => not habits.has(Mistake { slip: lapse.slip }) and reproduces(problem, lapse, pupil)
+  )
+  :wrong(habits + one_offs)
 }
 
 proof fn only_one_answer(problem: Problem, a: Answer, b: Answer) {

@@ -1,12 +1,13 @@
 import ./problem as problems
+import ./report
 
 // What's said of a line such as "58 + 67 = 115".
 fn verdict_on(line: Str) -> Text {
   exercise = problems.parse(line)
   pupil = exercise.pupil_answer else panic("no answer in {line}")
-  match judge(exercise.problem, working.correct(exercise.problem).answer(), pupil) {
+  match judge(exercise.problem, working.correct(exercise.problem), pupil) {
     :right => "right"
-    :wrong(blamed) => blamed.map(slip => slip.label()).join(" ")
+    :wrong(blamed) => blamed.map(mistake => report.title(mistake)).join("; ")
   }
 }
 
@@ -38,17 +39,19 @@ test "slips in subtraction" {
 }
 
 test "slips in borrowing across zeros" {
-  expect verdict_on("7003 - 1278 = 5835") == "stops-at-zero zeros-stay-ten"
+  expect verdict_on("7003 - 1278 = 5835") == "stops-at-zero; zeros-stay-ten"
   expect verdict_on("7003 - 1278 = 5825") == "zero-becomes-nine"
   expect verdict_on("7003 - 1278 = 6725") == "nines-for-free"
   expect verdict_on("7003 - 1278 = 3835") == "skips-over-zero"
-  expect verdict_on("503 - 278 = 325") == "zero-becomes-nine nines-for-free"
+  expect verdict_on("503 - 278 = 325") == "zero-becomes-nine; nines-for-free"
   expect verdict_on("500 - 203 = 2107") == "zeros-stay-ten"
 }
 
 test "a slip that leaves the pupil stuck gives no answer" {
-  expect working.mistaken(problems.parse("103 - 78").problem, :skips_over_zero) is none
-  expect working.mistaken(problems.parse("103 - 78").problem, :lines_up_left) is none
+  expect working.mistaken(problems.parse("103 - 78").problem, Mistake { slip: :skips_over_zero })
+    is none
+  expect working.mistaken(problems.parse("103 - 78").problem, Mistake { slip: :lines_up_left })
+    is none
 }
 
 test "slips in multiplication" {
@@ -62,7 +65,11 @@ test "slips in multiplication" {
   expect verdict_on("47 x 26 = 376") == "no-placeholders"
   expect verdict_on("47 x 26 = 282") == "stops-after-one-row"
   expect verdict_on("524 x 34 = 1576") == "column-by-column"
-  expect verdict_on("47 x 26 = 1122") == "adds-rows-without-carries"
+  expect verdict_on("47 x 26 = 1122").split_text("; ").list() == [
+    "adds-rows-without-carries",
+    "forgets-carries, once, in the ones column of row 2",
+    "forgets-carries, once, in the tens column",
+  ]
 }
 
 test "slips in division" {
@@ -70,7 +77,7 @@ test "slips in division" {
   expect verdict_on("4239 / 7 = 60 r 3") == "stops-early"
   expect verdict_on("4239 / 7 = 605") == "drops-remainder"
   expect verdict_on("4239 / 7 = 604 r 11") == "remainder-too-big"
-  expect verdict_on("843 / 4 = 21 r 3") == "skips-zeros drops-last-zero"
+  expect verdict_on("843 / 4 = 21 r 3") == "skips-zeros; drops-last-zero"
   expect verdict_on("75 / 3 = 21 r 2") == "loses-leftovers"
   expect verdict_on("75 / 3 = 21") == "ignores-remainders"
 }
@@ -78,4 +85,13 @@ test "slips in division" {
 test "the remainder has to match too" {
   expect verdict_on("4239 / 7 = 605 r 4") == "right"
   expect verdict_on(each("4239 / 7 = 605 r 3", "4239 / 7 = 65", "4239 / 7 = 65 r 5")) == ""
+}
+
+test "a carry or a borrow that's forgotten just once is placed" {
+  expect verdict_on("478 + 365 = 733") == "forgets-carries"
+  expect verdict_on("478 + 365 = 833") == "forgets-carries, once, in the ones column"
+  expect verdict_on("478 + 365 = 743") == "forgets-carries, once, in the tens column"
+  expect verdict_on("642 - 278 = 464") == "forgets-to-reduce, once, in the tens column"
+  expect verdict_on("347 x 26 = 8982") == "forgets-carries, once, in the ones column of row 1"
+  expect verdict_on("347 x 26 = 8022") == "forgets-carries, once, in the hundreds column"
 }

@@ -1,9 +1,35 @@
 import big
-import ./number { Number }
+import ./number { Digit, Number }
+import ./problem { Operation, Problem }
 
 pub fn n(digits: Str) -> Number { Number.parse(digits) else panic("not a number: {digits}") }
 
 // The library's big integers are the reference that the written methods are compared with.
 pub fn reference(value: Number) -> big.Nat {
   big.Nat.parse_decimal("{value}") else panic("not a number: {value}")
+}
+
+// Short numbers that are rich in zeros and nines, which is where carries and borrows run on.
+type Figure = zero | nine | other(Digit)
+type Figures = List<Figure> where 1 <= it.size <= 6
+
+fn spelled(figures: Figures) -> Number {
+  Number.from_digits(figures.map(figure => match figure {
+    :zero => 0
+    :nine => 9
+    :other(digit) => digit
+  }))
+}
+
+pub data Sample { operation: Operation, a: Figures, b: Figures, third_addend: Figures? }
+
+// Always a problem that has an answer.
+pub fn Sample.problem(self) -> Problem {
+  (a, b) = (spelled(@a), spelled(@b))
+  match @operation {
+    :addition => if @third_addend is some(c) { :add([a, b, spelled(c)]) } else { :add([a, b]) }
+    :subtraction => if a.is_less(b) { :subtract(b, a) } else { :subtract(a, b) }
+    :multiplication => :multiply(a, b)
+    :division => :divide(a, if b.is_zero() { n("7") } else { b })
+  }
 }

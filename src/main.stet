@@ -32,10 +32,10 @@ fn main() -> u8 {
   options = cli.read<Options>("arithmetic") catch e { return cli.report(e) }
   typed = typed_text(options.words) catch e { return stop(bad_input, "{e}") }
   exercise = problem.parse(typed) catch refusal { return stop(bad_input, refusal.message) }
-  answer = working.correct(exercise.problem).answer()
-  var text = "{exercise.problem} = {answer}\n"
+  correct = working.correct(exercise.problem)
+  var text = "{exercise.problem} = {correct.answer()}\n"
   if exercise.pupil_answer is some(pupil) {
-    verdict = diagnosis.judge(exercise.problem, answer, pupil)
+    verdict = diagnosis.judge(exercise.problem, correct, pupil)
     text.add("{report.headline(pupil, verdict)}\n")
     for line in report.blame_lines(verdict) { text.add("  {line}\n") }
   }

@@ -42,7 +42,7 @@ test "the pupil's answer is judged" with scenarios {
     expect run_command("58 + 67 = 25").stdout.lines() == [
       "58 + 67 = 125",
       "The pupil's answer, 25, is wrong. This slip gives it:",
-      "  drops-last-carry: Writes only one digit of the last column's total.",
+      "  1. drops-last-carry: Writes only one digit of the last column's total.",
     ]
   })
 }

@@ -2,7 +2,7 @@
 import ./addition
 import ./carrying
 import ./number { Digit, Number, worth_below }
-import ./slips { Slip }
+import ./slips { Mistake, Slip }
 
 // Two digits that are multiplied, by their places in the top and bottom numbers.
 pub data Pair { top: Size, bottom: Size }
@@ -12,16 +12,19 @@ pub data Row { shift: Size, line: carrying.Line }
 
 pub data Working { top: Number, bottom: Number, rows: List<Row>, total: addition.Working }
 
-pub fn times_digit(top: Number, factor: Digit, slip: Slip? = none) -> carrying.Line {
-  claim if slip is none { result.number.value() == top.value() * factor }
+pub fn times_digit(
+  top: Number,
+  factor: Digit,
+  mistake: Mistake? = none,
+  row: Size = 0,
+) -> carrying.Line {
+  claim if mistake is none { result.number.value() == top.value() * factor }
 
+  slip = mistake?.slip
   products: List<Int> = top.digits.map(digit => table_fact(digit, factor, slip))
-  proof if slip is none { columns_scale(top.digits, factor, products, products.size) }
-  carrying.work(
-    products,
-    slip,
-    carry_weight: if slip is some(:adds_carry_first) { factor } else { 1 },
-  )
+  proof if mistake is none { columns_scale(top.digits, factor, products, products.size) }
+  carry_weight = if slip is some(:adds_carry_first) { factor } else { 1 }
+  carrying.work(products, mistake, row, carry_weight)
 }
 
 pub fn table_fact(a: Digit, b: Digit, slip: Slip?) -> Int {
@@ -43,11 +46,12 @@ fn column_by_column(top: Number, bottom: Number) -> carrying.Line {
   }))
 }
 
-pub fn work(top: Number, bottom: Number, slip: Slip? = none) -> Working {
-  claim if slip is none {
+pub fn work(top: Number, bottom: Number, mistake: Mistake? = none) -> Working {
+  claim if mistake is none {
     result.total.sum.number.value() == top.value() * bottom.value()
   }
 
+  slip = mistake?.slip
   row_count = if slip is some(:stops_after_one_row | :column_by_column) {
     1
   } else {
@@ -56,14 +60,14 @@ pub fn work(top: Number, bottom: Number, slip: Slip? = none) -> Working {
 
   var rows = List<Row>(), addends = List<Number>()
   for place in 0..row_count {
-    invariant if slip is none {
+    invariant if mistake is none {
       addends.sum(addend => addend.value()) == top.value() * worth_below(bottom.digits, place)
     }
 
     line = if slip is some(:column_by_column) {
       column_by_column(top, bottom)
     } else {
-      times_digit(top, bottom.digits[place], slip)
+      times_digit(top, bottom.digits[place], mistake, row: place)
     }
 
     shift = if slip is some(:no_placeholders) { 0 } else { place }
@@ -71,9 +75,14 @@ pub fn work(top: Number, bottom: Number, slip: Slip? = none) -> Working {
     rows.push(Row { shift, line })
   }
 
-  // The other slips in carrying are made in the rows, and the rows are then added correctly.
-  total_slip: Slip? = if slip is some(:adds_rows_without_carries) { :forgets_carries } else { none }
-  Working { top, bottom, rows, total: addition.work(addends, total_slip) }
+  Working { top, bottom, rows, total: addition.work(addends, mistake_in_total(mistake)) }
+}
+
+// A pupil whose habit is to carry wrongly as she multiplies still adds the rows correctly.
+fn mistake_in_total(mistake: Mistake?) -> Mistake? {
+  made = try mistake
+  if made.slip is :adds_rows_without_carries { return Mistake { slip: :forgets_carries } }
+  if made.only_at is none { none } else { made }
 }
 
 proof fn columns_scale(columns: [Int], factor: Int, products: [Int], width: Int) {

@@ -1,6 +1,7 @@
 // The findings in words.
 import ./diagnosis { Verdict }
 import ./problem { Answer }
+import ./slips { Mistake }
 
 pub fn headline(pupil: Answer, verdict: Verdict) -> Text {
   match verdict {
@@ -11,7 +12,29 @@ pub fn headline(pupil: Answer, verdict: Verdict) -> Text {
   }
 }
 
+const place_names = ["ones", "tens", "hundreds", "thousands", "ten thousands", "hundred thousands"]
+
+pub fn column_name(place: Size) -> Text {
+  if place_names.get(place) is some(name) {
+    "the {name} column"
+  } else {
+    "column {place + 1} from the right"
+  }
+}
+
+// Such as "forgets-carries, once, in the tens column of row 2".
+pub fn title(mistake: Mistake) -> Text {
+  site = mistake.only_at else return mistake.slip.label()
+  of_row = if site.row is some(row) { " of row {row + 1}" } else { "" }
+  "{mistake.slip.label()}, once, in {column_name(site.place)}{of_row}"
+}
+
 pub fn blame_lines(verdict: Verdict) -> List<Text> {
   :wrong(blamed) = verdict else return []
-  blamed.map(slip => "{slip.label()}: {slip.description}")
+  var lines = List<Text>()
+  for at, mistake in blamed {
+    lines.push("{at + 1}. {title(mistake)}: {mistake.slip.description}")
+  }
+
+  lines
 }

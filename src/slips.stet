@@ -2,7 +2,7 @@
 import ./problem { Operation }
 
 pub table Slip              | operations: [Operation]         | description: Str {
-  forgets_carries           | [:addition, :multiplication]    | "Writes each column's last digit, but never carries."
+  forgets_carries           | [:addition, :multiplication]    | "Writes a column's last digit, but doesn't carry the rest."
   drops_last_carry          | [:addition, :multiplication]    | "Writes only one digit of the last column's total."
   writes_whole_totals       | [:addition, :multiplication]    | "Writes each column's whole total instead of carrying."
   carries_wrong_digit       | [:addition, :multiplication]    | "Writes the tens digit and carries the ones digit."
@@ -35,3 +35,16 @@ pub table Slip              | operations: [Operation]         | description: Str
 
 // The name that's printed and typed.
 pub fn Slip.label(self) -> Text { @name.replace("_", "-") }
+
+// A column of the working. `row` is a row of a multiplication, or none for the line that has the
+// answer.
+pub data Site { row: Size? = none, place: Size }
+
+// A slip that's made at every chance, or else only in one column.
+pub data Mistake { slip: Slip, only_at: Site? = none }
+
+// The slip that's made in this column, if any.
+pub fn made_at(mistake: Mistake?, site: Site) -> Slip? {
+  made = try mistake
+  if made.only_at is none or made.only_at == site { made.slip } else { none }
+}

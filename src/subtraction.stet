@@ -1,6 +1,6 @@
 // Column subtraction by decomposition: a column that's short breaks a ten from its left.
 import ./number { Digit, Number, worth, worth_below }
-import ./slips { Slip }
+import ./slips { Mistake, Site, Slip }
 
 // A digit of the top number that's crossed out and rewritten.
 pub data Change { place: Size, before: Int, after: Int }
@@ -115,9 +115,9 @@ fn subtract_column(edit tops: List<Int>, place: Size, bottom: Digit, slip: Slip?
 }
 
 // Returns none if a column has nothing to borrow from, as when the bottom number is the larger.
-pub fn work(top: Number, bottom: Number, slip: Slip? = none) -> Working? {
-  claim if slip is none { (result is none) == (top.value() < bottom.value()) }
-  claim if slip is none and result is some(working) {
+pub fn work(top: Number, bottom: Number, mistake: Mistake? = none) -> Working? {
+  claim if mistake is none { (result is none) == (top.value() < bottom.value()) }
+  claim if mistake is none and result is some(working) {
     working.difference.value() == top.value() - bottom.value()
   }
 
@@ -129,24 +129,25 @@ pub fn work(top: Number, bottom: Number, slip: Slip? = none) -> Working? {
   proof number.blanks_are_worthless(bottom.digits, width)
   for place in 0..width {
     invariant tops.size == width
-    invariant if slip is none {
+    invariant if mistake is none {
       every digit in tops { 0 <= digit <= 9 }
     }
 
-    invariant if slip is none {
+    invariant if mistake is none {
       worth(tops) == top.value() - worth_below(bottom.digits, place)
     }
 
+    slip = slips.made_at(mistake, Site { place })
     spec before = tops
     column = subtract_column(edit tops, place, bottom.digit(place), slip) else {
-      proof if slip is none { nothing_to_borrow(before, bottom.digits, place) }
+      proof if mistake is none { nothing_to_borrow(before, bottom.digits, place) }
       return none
     }
 
     columns.push(column)
   }
 
-  proof if slip is none { number.fits_its_columns(tops, width) }
+  proof if mistake is none { number.fits_its_columns(tops, width) }
   Working { top, bottom, columns, difference: Number.from_written(tops) }
 }
 

@@ -3,7 +3,7 @@ import ./addition
 import ./division
 import ./multiplication
 import ./number { Number }
-import ./slips { Slip }
+import ./slips { Mistake, Slip }
 import ./problem { Answer, Problem }
 import ./subtraction
 
@@ -54,17 +54,18 @@ fn as_lined_up(numbers: [Number], slip: Slip) -> List<Number> {
   numbers.map(each => each.shifted(width - each.width()))
 }
 
-// The working of a pupil who makes this slip at every chance. Returns none if it's a slip of
+// The working of a pupil who makes this mistake. Returns none if it's a slip of
 // another operation, or if it leaves her stuck, with nothing to borrow from.
-pub fn mistaken(problem: Problem, slip: Slip) -> Working? {
+pub fn mistaken(problem: Problem, mistake: Mistake) -> Working? {
+  slip = mistake.slip
   if not slip.operations.has(problem.operation()) { return none }
 
   numbers = as_lined_up(problem.numbers(), slip)
   match problem {
-    :add(_) => :addition(addition.work(numbers, slip))
+    :add(_) => :addition(addition.work(numbers, mistake))
     _ if slip is :adds_instead => :addition(addition.work(numbers))
-    :subtract(_, _) => :subtraction(try subtraction.work(numbers[0], numbers[1], slip))
-    :multiply(top, bottom) => :multiplication(multiplication.work(top, bottom, slip))
+    :subtract(_, _) => :subtraction(try subtraction.work(numbers[0], numbers[1], mistake))
+    :multiply(top, bottom) => :multiplication(multiplication.work(top, bottom, mistake))
     :divide(dividend, divisor) => :division(division.work(dividend, divisor, slip))
   }
 }
