@@ -1,5 +1,6 @@
 // Turns a working into the script that acts it out.
 import ./narration/adding
+import ./narration/subtracting
 import ./problem { Problem }
 import ./script { Script }
 import ./working { Working }
@@ -7,6 +8,7 @@ import ./working { Working }
 pub fn narrate(problem: Problem, worked: Working) -> Script {
   match worked {
     :addition(added) => adding.narrate(problem.numbers(), added)
-    else => panic("only addition is acted out so far")
+    :subtraction(subtracted) => subtracting.narrate(problem.numbers(), subtracted)
+    else => panic("only addition and subtraction are acted out so far")
   }
 }

@@ -36,7 +36,7 @@ fn Script.page(self) -> List<Text> {
       is_crossed =
         @beats.any(beat => beat.strokes.any(stroke => stroke is :cross_out(at, _) and at == cell))
       text = figures.first_where(figure => figure.cell == cell)?.text else ""
-      row.add("{text.pad_start(2)}{if is_crossed { "/" } else { " " }}")
+      row.add("{" ".repeat(2 - text.char_count()) + text}{if is_crossed { "/" } else { " " }}")
     }
 
     rows.push(row.trim_end())
@@ -73,4 +73,31 @@ test "numbers that are lined up on the left are drawn so" {
      +  1  2
         4  6  5
     """
+}
+
+test "a borrow across a zero breaks a hundred, and then a ten" {
+  paper = acted("503 - 78")
+  expect paper.captions()[1..] == [
+    "3 is less than 8. Break a hundred into ten tens: 5 becomes 4, and 0 becomes 10.",
+    "Break a ten into ten ones: 10 becomes 9, and 3 becomes 13.",
+    "13 − 8 = 5.",
+    "9 − 7 = 2.",
+    "There's nothing to take from 4.",
+    "So the answer is 425.",
+  ]
+  expect paper.beats[2].strokes.has(:break_ten(Cell { x: -1, y: -1 }, Cell { x: 0, y: -1 }))
+  expect paper.page().join("\n") == """
+           9
+        4 10/13
+        5/ 0/ 3/
+     −     7  8
+        4  2  5
+    """
+}
+
+test "slips in subtraction are told as the pupil sees them" {
+  expect acted("52 - 38", :smaller_from_larger).captions()[1] == "Turn it around: 8 − 2 = 6."
+  expect acted("52 - 38", :zero_when_short).captions()[1] == "2 − 8 can't be done, so write 0."
+  expect acted("502 - 38", :stops_at_zero).captions()[1]
+    == "2 is less than 8. Borrow from the 0: 0 stays as it is, and 2 becomes 12."
 }
