@@ -1,14 +1,18 @@
 // Turns a working into the script that acts it out.
 import ./narration/adding
+import ./narration/multiplying
 import ./narration/subtracting
 import ./problem { Problem }
 import ./script { Script }
+import ./slips { Slip }
 import ./working { Working }
 
-pub fn narrate(problem: Problem, worked: Working) -> Script {
+// `slip` is the one that the working was made with, if any.
+pub fn narrate(problem: Problem, worked: Working, slip: Slip? = none) -> Script {
   match worked {
     :addition(added) => adding.narrate(problem.numbers(), added)
     :subtraction(subtracted) => subtracting.narrate(problem.numbers(), subtracted)
-    else => panic("only addition and subtraction are acted out so far")
+    :multiplication(multiplied) => multiplying.narrate(multiplied, slip)
+    else => panic("division isn't acted out yet")
   }
 }

@@ -10,7 +10,7 @@ fn acted(line: Str, slip: Slip? = none) -> Script {
     working.correct(problem)
   }
 
-  narrate(problem, worked)
+  narrate(problem, worked, slip)
 }
 
 fn Script.captions(self) -> List<Text> { @beats.map(beat => beat.caption) }
@@ -100,4 +100,33 @@ test "slips in subtraction are told as the pupil sees them" {
   expect acted("52 - 38", :zero_when_short).captions()[1] == "2 − 8 can't be done, so write 0."
   expect acted("502 - 38", :stops_at_zero).captions()[1]
     == "2 is less than 8. Borrow from the 0: 0 stays as it is, and 2 becomes 12."
+}
+
+test "a multiplication is worked a row at a time, and then added up" {
+  paper = acted("47 x 26")
+  expect paper.captions()[1..7] == [
+    "7 × 6 = 42. Write 2 and carry 4.",
+    "4 × 6 = 24, and 4 carried makes 28. Write 28.",
+    "Cross out the old carries. The 2 is in the tens column, so start this row with 1 zero.",
+    "7 × 2 = 14. Write 4 and carry 1.",
+    "4 × 2 = 8, and 1 carried makes 9. Write 9.",
+    "Now add up the rows.",
+  ]
+  expect paper.page().join("\n") == """
+              1/
+              4/
+              4  7
+           ×  2  6
+           1
+           2  8  2
+     +     9  4  0
+        1  2  2  2
+    """
+}
+
+test "multiplying by 0 takes one step" { expect acted("347 x 20").captions()[1] == "347 × 0 = 0." }
+
+test "a carry that's added too soon is told so" {
+  expect acted("47 x 6", :adds_carry_first).captions()[2]
+    == "4 + 4 carried = 8, and 8 × 6 = 48. Write 48."
 }

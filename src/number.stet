@@ -157,6 +157,16 @@ pub Number is Shown {
   }
 }
 
+const place_names = ["ones", "tens", "hundreds", "thousands", "ten thousands", "hundred thousands"]
+
+pub fn column_name(place: Size) -> Text {
+  if place_names.get(place) is some(name) {
+    "the {name} column"
+  } else {
+    "column {place + 1} from the right"
+  }
+}
+
 pub proof fn blanks_are_worthless(columns: [Int], width: Int) {
   require width >= columns.size
   claim worth_below(columns, width) == worth(columns)

@@ -1,5 +1,6 @@
 // The findings in words.
 import ./diagnosis { Verdict }
+import ./number
 import ./problem { Answer }
 import ./slips { Mistake }
 
@@ -12,21 +13,11 @@ pub fn headline(pupil: Answer, verdict: Verdict) -> Text {
   }
 }
 
-const place_names = ["ones", "tens", "hundreds", "thousands", "ten thousands", "hundred thousands"]
-
-pub fn column_name(place: Size) -> Text {
-  if place_names.get(place) is some(name) {
-    "the {name} column"
-  } else {
-    "column {place + 1} from the right"
-  }
-}
-
 // Such as "forgets-carries, once, in the tens column of row 2".
 pub fn title(mistake: Mistake) -> Text {
   site = mistake.only_at else return mistake.slip.label()
   of_row = if site.row is some(row) { " of row {row + 1}" } else { "" }
-  "{mistake.slip.label()}, once, in {column_name(site.place)}{of_row}"
+  "{mistake.slip.label()}, once, in {number.column_name(site.place)}{of_row}"
 }
 
 pub fn blame_lines(verdict: Verdict) -> List<Text> {
