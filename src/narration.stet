@@ -1,5 +1,6 @@
 // Turns a working into the script that acts it out.
 import ./narration/adding
+import ./narration/dividing
 import ./narration/multiplying
 import ./narration/subtracting
 import ./problem { Problem }
@@ -13,6 +14,6 @@ pub fn narrate(problem: Problem, worked: Working, slip: Slip? = none) -> Script 
     :addition(added) => adding.narrate(problem.numbers(), added)
     :subtraction(subtracted) => subtracting.narrate(problem.numbers(), subtracted)
     :multiplication(multiplied) => multiplying.narrate(multiplied, slip)
-    else => panic("division isn't acted out yet")
+    :division(divided) => dividing.narrate(divided, slip)
   }
 }

@@ -1,3 +1,4 @@
+import ./helpers { Sample }
 import ./problem as problems
 import ./script { Cell, Figure }
 import ./slips { Mistake, Slip }
@@ -129,4 +130,62 @@ test "multiplying by 0 takes one step" { expect acted("347 x 20").captions()[1] 
 test "a carry that's added too soon is told so" {
   expect acted("47 x 6", :adds_carry_first).captions()[2]
     == "4 + 4 carried = 8, and 8 × 6 = 48. Write 48."
+}
+
+test "a long division brings down a digit at a time" {
+  paper = acted("4239 / 7")
+  expect paper.captions()[1..] == [
+    "7 doesn't go into 4. Write nothing, and move on.",
+    "7 goes into 42, 6 times. Write 6.",
+    "6 × 7 = 42.",
+    "42 − 42 = 0.",
+    "Bring down the 3 to make 3.",
+    "7 doesn't go into 3. Write 0.",
+    "Bring down the 9 to make 39.",
+    "7 goes into 39, 5 times. Write 5.",
+    "5 × 7 = 35.",
+    "39 − 35 = 4.",
+    "The 4 left over is the remainder.",
+    "So the answer is 605 r 4.",
+  ]
+  expect paper.page().join("\n") == """
+           6  0  5  r  4
+     7  4  2  3  9
+     −  4  2
+           0  3  9
+           −  3  5
+                 4
+    """
+}
+
+// What a reader of the finished paper finds in the box around the answer.
+fn Script.boxed(self) -> Text {
+  [:box_answer(box)] = @beats[@beats.size - 1].strokes[..] else panic("the answer isn't boxed")
+  inside =
+    @figures().filter(figure => figure.cell.y == box.y and box.left <= figure.cell.x <= box.right)
+  inside.sorted_by(figure => figure.cell.x).map(figure => figure.text).join("").replace("r", " r ")
+}
+
+fn check_paper(problem: Problem, worked: Working, slip: Slip?) {
+  paper = narrate(problem, worked, slip)
+  expect paper.boxed() == "{worked.answer()}"
+
+  var used = Set<Cell>()
+  for stroke in paper.beats.flat_map(beat => beat.strokes) {
+    if stroke is :cross_out(cell, _) { expect used.has(cell) }
+    if stroke is :write(figure) {
+      expect not used.has(figure.cell)
+      used.add(figure.cell)
+    }
+  }
+}
+
+test "the paper shows the working's answer, and no square is written on twice" (sample: Sample) {
+  problem = sample.problem()
+  check_paper(problem, working.correct(problem), none)
+  for slip in Slip.all {
+    if working.mistaken(problem, Mistake { slip }) is some(worked) {
+      check_paper(problem, worked, slip)
+    }
+  }
 }

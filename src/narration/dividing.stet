@@ -1,0 +1,128 @@
+// Acts out a long division. The dividend starts at x = 0, with the quotient in the row above it.
+import ../division { Step, Working }
+import ../number { Number }
+import ../problem { Answer }
+import ../script { Beat, Cell, Figure, Script, Span, Stroke, span_of, write, write_number }
+import ../slips { Slip }
+
+const divisor_ones = Cell { x: -1, y: 0 }
+const quotient_y = -1
+
+fn set_out(working: Working) -> Beat {
+  last = Cell { x: working.dividend.width() - 1, y: 0 }
+  strokes = write_number(working.divisor, divisor_ones, :printed)
+    + [Stroke.bracket(span_of(working.dividend, last))]
+    + write_number(working.dividend, last, :printed)
+  Beat { caption: "Set out the division, with {working.dividend} under the bar.", strokes }
+}
+
+// `lost` is what the step before left over, if the pupil forgets it.
+fn bring_down(digit: Int, to: Cell, step: Step, lost: Number?) -> Beat {
+  from = Cell { ..to, y: 0 }
+  var strokes = List<Stroke>(), caption = ""
+  if lost is some(leftover) {
+    caption = "The {leftover} left over is forgotten. "
+    for place in reverse 0..leftover.width() {
+      strokes.push(:cross_out(Cell { ..to, x: to.x - 1 - place }, is_small: false))
+    }
+  }
+
+  strokes.push(:write(Figure { cell: to, text: "{digit}", ink: :pencil, from }))
+  Beat {
+    caption: "{caption}Bring down the {digit} to make {step.part}.",
+    focus: [from.span()],
+    strokes,
+  }
+}
+
+// `ones` is where the part that's being divided ends.
+fn divide(divisor: Number, step: Step, ones: Cell) -> Beat {
+  focus = [span_of(divisor, divisor_ones), span_of(step.part, ones)]
+  finding = match step.digit {
+    0 => "{divisor} doesn't go into {step.part}."
+    1 => "{divisor} goes into {step.part} once."
+    else => "{divisor} goes into {step.part}, {step.digit} times."
+  }
+
+  if not step.is_written {
+    return Beat { caption: "{finding} Write nothing, and move on.", focus }
+  }
+
+  digit = write(Cell { x: ones.x, y: quotient_y }, "{step.digit}", :pencil)
+  Beat { caption: "{finding} Write {step.digit}.", focus, strokes: [digit] }
+}
+
+fn take_away(edit paper: Script, divisor: Number, step: Step, ones: Cell) {
+  part = span_of(step.part, ones)
+  under = Cell { ..ones, y: ones.y + 1 }
+  paper.add(Beat {
+    caption: "{step.digit} × {divisor} = {step.product}.",
+    focus: [Cell { x: ones.x, y: quotient_y }.span(), span_of(divisor, divisor_ones)],
+    strokes: write_number(step.product, under, :pencil),
+  })
+
+  signs: List<Stroke> = [
+    write(Cell { ..under, x: part.left - 1 }, "−", :pencil),
+    :rule_under(Span { ..part, y: under.y }),
+  ]
+  paper.add(Beat {
+    caption: "{step.part} − {step.product} = {step.left}.",
+    focus: [part, span_of(step.product, under)],
+    strokes: signs + write_number(step.left, Cell { ..ones, y: ones.y + 2 }, :pencil),
+  })
+}
+
+// Floats what's left over, which ends at `ones`, up to the end of the quotient.
+fn lift_remainder(remainder: Number, ones: Cell) -> Beat {
+  var strokes: List<Stroke> = [write(Cell { x: ones.x + 1, y: quotient_y }, "r", :pencil)]
+  for place, digit in reverse remainder.digits {
+    cell = Cell { x: ones.x + 1 + remainder.width() - place, y: quotient_y }
+    from = Cell { ..ones, x: ones.x - place }
+    strokes.push(:write(Figure { cell, text: "{digit}", ink: :pencil, from }))
+  }
+
+  Beat {
+    caption: "The {remainder} left over is the remainder.",
+    focus: [span_of(remainder, ones)],
+    strokes,
+  }
+}
+
+pub fn narrate(working: Working, slip: Slip?) -> Script {
+  var paper = Script { beats: [set_out(working)] }
+  first = working.steps.find_where(step => step.is_written) else panic("a quotient has a digit")
+  last = working.steps.size - 1
+
+  // Of the steps before the quotient begins, only the last is worth showing.
+  var y = 0
+  for x in max(first - 1, 0)..=last {
+    step = working.steps[x]
+    if x > first {
+      before = working.steps[x - 1].left
+      is_lost = division.loses_leftovers(slip) and not before.is_zero()
+      digit = working.dividend.digits[working.dividend.width() - 1 - x]
+      paper.add(bring_down(digit, Cell { x, y }, step, if is_lost { before } else { none }))
+    }
+
+    paper.add(divide(working.divisor, step, Cell { x, y }))
+    if step.digit > 0 {
+      take_away(edit paper, working.divisor, step, Cell { x, y })
+      y += 2
+    }
+  }
+
+  var answer = Span { left: first, right: last, y: quotient_y }
+  left = working.steps[last].left
+  if not working.remainder.is_zero() {
+    paper.add(lift_remainder(working.remainder, Cell { x: last, y }))
+    answer.right += 1 + working.remainder.width()
+  } else if not left.is_zero() {
+    paper.add(Beat {
+      caption: "The {left} left over is ignored.",
+      focus: [span_of(left, Cell { x: last, y })],
+    })
+  }
+
+  paper.conclude(Answer { number: working.quotient, remainder: working.remainder }, answer)
+  paper
+}
