@@ -35,6 +35,15 @@ pub data Script { beats: List<Beat> = [] }
 
 pub fn Cell.span(self) -> Span { Span { left: @x, right: @x, y: @y } }
 
+// The squares that a stroke marks.
+pub fn Stroke.span(self) -> Span {
+  match self {
+    :write(figure) => figure.cell.span()
+    :cross_out(cell, _) | :break_ten(_, cell) => cell.span()
+    :rule_under(span) | :bracket(span) | :box_answer(span) => span
+  }
+}
+
 // Methods that work from the right keep the ones at x = 0.
 pub fn cell_at(place: Int, y: Int) -> Cell { Cell { x: -place, y } }
 

@@ -1,0 +1,42 @@
+// When each beat of a script is played, counting from the start of the animation.
+import ./script { Beat, Script, Stroke }
+
+// The caption comes up this long before the beat's first stroke, and stays after its last.
+pub const lead_in = 900ms
+const lead_out = 700ms
+
+const reading_time_per_character = 55ms
+
+// How long a stroke has before the next begins. The animations in style.html are made to fit.
+pub fn stroke_time(stroke: Stroke) -> Duration {
+  match stroke {
+    :write(figure) if figure.from is not none => 1500ms
+    :write(figure) if figure.ink is :printed => 120ms
+    :write(_) | :cross_out(_, _) | :rule_under(_) | :bracket(_) => 350ms
+    :break_ten(_, _) => 3000ms
+    :box_answer(_) => 600ms
+  }
+}
+
+fn beat_time(beat: Beat) -> Duration {
+  var drawing = lead_in + lead_out
+  for stroke in beat.strokes { drawing += stroke_time(stroke) }
+  max(drawing, reading_time_per_character * beat.caption.char_count())
+}
+
+// Plays beats one after another from `now`, and returns when each starts.
+fn play(beats: [Beat], edit now: Duration) -> List<Duration> {
+  var starts = List<Duration>()
+  for beat in beats {
+    starts.push(now)
+    now += beat_time(beat)
+  }
+
+  starts
+}
+
+// When each beat starts, for a working that's shown by itself.
+pub fn alone(paper: Script) -> List<Duration> {
+  var now = 0ms
+  play(paper.beats, edit now)
+}
