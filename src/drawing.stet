@@ -10,24 +10,25 @@ pub data Bounds { left: Int = 0, right: Int = 0, top: Int = 0, bottom: Int = 0 }
 pub fn Bounds.columns(self) -> Int { @right - @left + 1 }
 pub fn Bounds.rows(self) -> Int { @bottom - @top + 1 }
 
+pub fn Bounds.around(self, other: Bounds) -> Bounds {
+  Bounds {
+    left: min(@left, other.left),
+    right: max(@right, other.right),
+    top: min(@top, other.top),
+    bottom: max(@bottom, other.bottom),
+  }
+}
+
 // Tens are broken up in this many rows, which are kept clear at the top of the paper.
 const tray_rows = 2
 
-pub fn bounds_of(papers: [read Script]) -> Bounds {
+pub fn bounds_of(paper: Script) -> Bounds {
   var bounds = Bounds {}, needs_tray = false
-  for paper in papers {
-    for beat in paper.beats {
-      for stroke in beat.strokes {
-        span = stroke.span()
-        bounds = Bounds {
-          left: min(bounds.left, span.left),
-          right: max(bounds.right, span.right),
-          top: min(bounds.top, span.y),
-          bottom: max(bounds.bottom, span.y),
-        }
-
-        if stroke is :break_ten(_, _) { needs_tray = true }
-      }
+  for beat in paper.beats {
+    for stroke in beat.strokes {
+      Span { left, right, y } = stroke.span()
+      bounds = bounds.around(Bounds { left, right, top: y, bottom: y })
+      if stroke is :break_ten(_, _) { needs_tray = true }
     }
   }
 

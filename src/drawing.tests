@@ -13,7 +13,7 @@ test "a floating figure starts over the square that it comes from" {
 test "a ten breaks into ten cubes, in room that's kept for it" {
   breaking = Stroke.break_ten(Cell { x: -1, y: 0 }, Cell { x: 0, y: -1 })
   paper = Script { beats: [script.Beat { caption: "", strokes: [breaking] }] }
-  bounds = bounds_of([paper])
+  bounds = bounds_of(paper)
   expect bounds.top == -3
   expect stroke(breaking, bounds, 0s).text().count("<rect") == 10
 }

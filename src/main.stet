@@ -1,21 +1,23 @@
 import cli
 import io
 import system
-import ./diagnosis
+import ./lesson { Lesson }
 import ./problem
-import ./report
-import ./working
 
-// Works a written sum as on paper.
+// Works a problem as on paper, as an animated SVG, and finds the slip behind a wrong answer.
 data Options {
-  // such as 503 - 278, or with the pupil's answer, 503 - 278 = 325. Give - to read it from standard
-  // input
+  // such as 503 - 278, or with the pupil's answer, 503 - 278 = 325. Give - to read it from
+  // standard input
   words: Words,
-}
+  out: cli.File?,  // save the picture here, instead of printing it
+  text: Bool,      // print only the answer and the findings, and draw nothing
+} where not (text and out is not none), "--text draws nothing, so there's nothing for --out to save"
 
 type Words = List<Text> where it.size > 0
 
-Options is cli.Cli { words as "PROBLEM" }
+Options is cli.Cli {
+  words as "PROBLEM", out as "-o --out FILE", text as "-t --text"
+}
 
 const bad_input: u8 = 2
 const output_lost: u8 = 3
@@ -28,19 +30,25 @@ fn stop(exit_code: u8, message: Str) -> u8 {
   io.report(exit_code, "arithmetic: {system.unquoted_line(message)}")
 }
 
+fn show(taught: Lesson, options: Options) {
+  summary = taught.summary().join("\n")
+  if options.text {
+    io.with_stdout(add => add("{summary}\n"))
+    return
+  }
+
+  picture = taught.picture()
+  io.save_or_print(options.out?.path(), add => picture.write(add))
+
+  // This goes to standard error, so that it can't end up in the picture.
+  io.print_error(summary)
+}
+
 fn main() -> u8 {
   options = cli.read<Options>("arithmetic") catch e { return cli.report(e) }
   typed = typed_text(options.words) catch e { return stop(bad_input, "{e}") }
   exercise = problem.parse(typed) catch refusal { return stop(bad_input, refusal.message) }
-  correct = working.correct(exercise.problem)
-  var text = "{exercise.problem} = {correct.answer()}\n"
-  if exercise.pupil_answer is some(pupil) {
-    verdict = diagnosis.judge(exercise.problem, correct, pupil)
-    text.add("{report.headline(pupil, verdict)}\n")
-    for line in report.blame_lines(verdict) { text.add("  {line}\n") }
-  }
-
-  io.with_stdout(add => add(text)) catch e { return stop(output_lost, "{e}") }
+  show(Lesson(exercise), options) catch e { return stop(output_lost, "{e}") }
 
   0
 }

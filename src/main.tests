@@ -1,5 +1,5 @@
 // These tests run the real main on a simulated machine.
-import server/scenarios { CommandResult, run_command }
+import server/scenarios { CommandResult, read_file, run_command }
 
 fn with_tool(scene: fn()) { scenarios.run(main, autostart: false, scene) }
 
@@ -10,16 +10,16 @@ fn refused(message: Str) -> CommandResult {
 test "a problem may be several words, or come from standard input" with scenarios {
   with_tool(() => {
     expected = CommandResult { stdout: "503 − 278 = 225\n" }
-    expect run_command("503-278") == expected
-    expect run_command("503 - 278") == expected
-    expect run_command("503 -278") == expected
-    expect run_command("-", input: "503 - 278\n") == expected
+    expect run_command("-t 503-278") == expected
+    expect run_command("-t 503 - 278") == expected
+    expect run_command("-t 503 -278") == expected
+    expect run_command("-t -", input: "503 - 278\n") == expected
   })
 }
 
 test "a problem that can't be worked is refused" with scenarios {
   with_tool(() => {
-    expect run_command("7 / 0") == refused("nothing can be divided by zero")
+    expect run_command("-t 7 / 0") == refused("nothing can be divided by zero")
     expect run_command("").exit_code == 2
     expect run_command("--help").stdout.contains("usage")
   })
@@ -27,22 +27,39 @@ test "a problem that can't be worked is refused" with scenarios {
 
 test "each operation is answered" with scenarios {
   with_tool(() => {
-    expect run_command("958 + 67 + 5").stdout == "958 + 67 + 5 = 1030\n"
-    expect run_command("347 x 26").stdout == "347 × 26 = 9022\n"
-    expect run_command("4239 / 7").stdout == "4239 ÷ 7 = 605 r 4\n"
-    expect run_command("3 / 7").stdout == "3 ÷ 7 = 0 r 3\n"
+    expect run_command("-t 958 + 67 + 5").stdout == "958 + 67 + 5 = 1030\n"
+    expect run_command("-t 347 x 26").stdout == "347 × 26 = 9022\n"
+    expect run_command("-t 4239 / 7").stdout == "4239 ÷ 7 = 605 r 4\n"
+    expect run_command("-t 3 / 7").stdout == "3 ÷ 7 = 0 r 3\n"
   })
 }
 
 test "the pupil's answer is judged" with scenarios {
   with_tool(() => {
-    expect run_command("58 + 67 = 125").stdout == "58 + 67 = 125\nThe pupil's answer is right.\n"
-    expect run_command("58 + 67 = 9").stdout
+    expect run_command("-t 58 + 67 = 125").stdout == "58 + 67 = 125\nThe pupil's answer is right.\n"
+    expect run_command("-t 58 + 67 = 9").stdout
       == "58 + 67 = 125\nThe pupil's answer, 9, is wrong. No slip in the catalog gives it.\n"
-    expect run_command("58 + 67 = 25").stdout.lines() == [
+    expect run_command("-t 58 + 67 = 25").stdout.lines() == [
       "58 + 67 = 125",
       "The pupil's answer, 25, is wrong. This slip gives it:",
-      "  1. drops-last-carry: Writes only one digit of the last column's total.",
+      "1. drops-last-carry: Writes only one digit of the last column's total.",
     ]
+  })
+}
+
+test "the picture is printed or saved, and the answer goes to standard error" with scenarios {
+  with_tool(() => {
+    printed = run_command("58 + 67")
+    expect printed.stdout.starts_with("<svg ") and printed.stdout.ends_with("</svg>\n")
+    expect printed.stderr == "58 + 67 = 125\n"
+    expect run_command("58 + 67 -o sum.svg") == CommandResult { stderr: printed.stderr }
+    expect read_file("sum.svg") == printed.stdout
+  })
+}
+
+test "a picture that can't be saved is reported" with scenarios {
+  with_tool(() => {
+    expect run_command("58 + 67 -o nowhere/sum.svg").exit_code == 3
+    expect run_command("58 + 67 --text -o sum.svg").exit_code == 2
   })
 }

@@ -1,0 +1,144 @@
+// Lays out the whole SVG: a title, a card for each working, and the findings.
+import io
+import markup
+import ./drawing { Bounds, square }
+import ./script { Script }
+import ./timeline
+import ./wrapping { wrap }
+
+pub table Role | heading: Str {
+  correct      | "The correct working"
+}
+
+// `starts` has the time of each of the script's beats.
+pub data Panel { role: Role, paper: Script, starts: List<Duration> }
+  where starts.size == paper.beats.size
+
+pub data Picture { title: Text, panels: List<Panel>, findings: List<Text> }
+
+const style: Html = embed "style.html"
+
+const margin = 24
+const padding = 16
+const heading_height = 36
+const toolbar_height = 46
+const fewest_columns = 12
+
+// The viewer chooses the font, so a character's width is a generous guess.
+table Font | line_height: Int | character_width: Int {
+  title    | 38               | 20
+  words    | 23               | 9
+}
+
+fn Font.wrap(self, text: Str, width: Int) -> List<Text> { wrap(text, width / @character_width) }
+
+fn Font.draw(self, lines: [Text], x: Int, top: Int) -> List<Html> {
+  List<Html>.filled_by(lines.size, at => """
+    <text class="{@name}" x="{x}" y="{top + (at + 1) * @line_height - 6}">{lines[at]}</text>
+    """)
+}
+
+// Every card has the same shape, so that the same square is in the same place on each.
+data Card { bounds: Bounds, columns: Int, paper_top: Int }
+
+fn Card.new(panels: [Panel]) -> Card {
+  var bounds = Bounds {}
+  for panel in panels { bounds = bounds.around(drawing.bounds_of(panel.paper)) }
+  columns = max(bounds.columns() + 2, fewest_columns)
+
+  var caption_lines = 0
+  for panel in panels {
+    for beat in panel.paper.beats {
+      lines = Font.words.wrap(beat.caption, columns * square - 2 * padding)
+      caption_lines = max(caption_lines, lines.size)
+    }
+  }
+
+  Card { bounds, columns, paper_top: heading_height + caption_lines * Font.words.line_height + 24 }
+}
+
+fn Card.width(self) -> Int { @columns * square }
+fn Card.paper_height(self) -> Int { (@bounds.rows() + 1) * square }
+fn Card.height(self) -> Int { @paper_top + @paper_height() }
+
+// The page is written a piece at a time, since a long working makes a very large one.
+fn Card.write(self, panel: Panel, x: Int, y: Int, put: fn(Html) fails io.Error) {
+  put("""
+    <g class="{panel.role.name}" transform="translate({x} {y})">
+    <rect class="card" width="{@width()}" height="{@height()}"/>
+    <rect class="tab" width="{@width()}" height="{heading_height}"/>
+    <text class="heading" x="{padding}" y="24">{panel.role.heading}</text>
+    <g transform="translate(0 {@paper_top})"><rect fill="url(#grid)" width="{@width()}" height="{@paper_height()}"/></g>
+    """)
+  for at, beat in panel.paper.beats {
+    lines = Font.words.wrap(beat.caption, @width() - 2 * padding)
+    caption = Font.words.draw(lines, padding, heading_height + 12)
+    put(drawing.timed(caption, panel.starts[at], panel.starts.get(at + 1)))
+  }
+
+  left = ((@columns - @bounds.columns()) / 2 - @bounds.left) * square
+  put("<g transform=\"translate({left} {@paper_top - @bounds.top * square})\">")
+  for at, beat in panel.paper.beats {
+    if beat.focus.is_empty() { continue }
+    patches = beat.focus.map(span => drawing.patch(span, "focus"))
+    put(drawing.timed(patches, panel.starts[at], panel.starts.get(at + 1)))
+  }
+
+  for at, beat in panel.paper.beats {
+    var now = panel.starts[at] + timeline.lead_in
+    for stroke in beat.strokes {
+      put(drawing.stroke(stroke, @bounds, now))
+      now += timeline.stroke_time(stroke)
+    }
+  }
+
+  put("</g></g>")
+}
+
+// The style sheet makes these work, so the picture needs no script.
+fn buttons(right: Int, y: Int) -> Html {
+  """
+    <g transform="translate({right - 216} {y})">
+    <g id="hold" class="button"><rect width="124" height="30" rx="15"/><text x="62" y="20">Point to pause</text></g>
+    <g id="replay" class="button"><rect x="132" width="84" height="30" rx="15"/><text x="174" y="20">Replay</text></g>
+    </g>
+    """
+}
+
+pub fn Picture.write(self, add: fn([u8]) fails io.Error) {
+  card = Card(@panels)
+  inner_width = @panels.size * (card.width() + margin) - margin
+  title = Font.title.wrap(@title, inner_width)
+  findings = @findings.flat_map(finding => Font.words.wrap(finding, inner_width))
+
+  toolbar_top = margin + title.size * Font.title.line_height + 6
+  cards_top = toolbar_top + toolbar_height
+  findings_top = cards_top + card.height() + padding
+  width = inner_width + 2 * margin
+  height = findings_top + findings.size * Font.words.line_height + padding
+
+  put_line(
+    """
+      <svg xmlns="http://www.w3.org/2000/svg" width="{width}" height="{height}" viewBox="0 0 {width} {height}">
+      <title>{@title}</title>
+      {style}<pattern id="grid" width="{square}" height="{square}" patternUnits="userSpaceOnUse"><path class="grid" d="M0 {square}V0H{square}V{square}z"/></pattern>
+      <rect class="desk" width="{width}" height="{height}"/>
+      {Font.title.draw(title, margin, margin)}
+      {Font.words.draw(findings, margin, findings_top)}
+      {buttons(width - margin, toolbar_top)}
+      """,
+    add,
+  )
+  for at, panel in @panels {
+    card.write(
+      panel,
+      margin + at * (card.width() + margin),
+      cards_top,
+      piece => put_line(piece, add),
+    )
+  }
+
+  put_line("</svg>", add)
+}
+
+fn put_line(piece: Html, add: fn([u8]) fails io.Error) { add(piece.xml() + "\n") }
