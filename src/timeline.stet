@@ -5,6 +5,7 @@ import ./script { Beat, Script, Stroke }
 pub const lead_in = 900ms
 const lead_out = 700ms
 
+const pause_length = 5s
 const reading_time_per_character = 55ms
 
 // How long a stroke has before the next begins. The animations in style.html are made to fit.
@@ -39,4 +40,39 @@ fn play(beats: [Beat], edit now: Duration) -> List<Duration> {
 pub fn alone(paper: Script) -> List<Duration> {
   var now = 0ms
   play(paper.beats, edit now)
+}
+
+// When each beat of two workings starts. Nothing is drawn from `pause_start` to `pause_end`.
+pub data Comparison {
+  correct: List<Duration>,
+  pupil: List<Duration>,
+  pause_start: Duration,
+  pause_end: Duration,
+  pupil_end: Duration,
+  end: Duration,
+}
+
+// The workings keep in step up to and including the beat in which they part, and then pause. Nobody
+// can follow two different workings at once, so the pupil's then finishes before the correct one.
+pub fn side_by_side(correct: Script, pupil: Script, parting: Size) -> Comparison {
+  var now = 0ms, together = List<Duration>()
+  for at in 0..=parting {
+    together.push(now)
+    now += max(beat_time(correct.beats[at]), beat_time(pupil.beats[at]))
+  }
+
+  pause_start = now
+  now += pause_length
+  pause_end = now
+  pupil_rest = play(pupil.beats[parting + 1..], edit now)
+  pupil_end = now
+  correct_rest = play(correct.beats[parting + 1..], edit now)
+  Comparison {
+    correct: together + correct_rest,
+    pupil: together + pupil_rest,
+    pause_start,
+    pause_end,
+    pupil_end,
+    end: now,
+  }
 }

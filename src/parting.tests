@@ -1,0 +1,51 @@
+import ./helpers { Sample }
+import ./narration
+import ./problem as problems { Problem }
+import ./script { cell_at }
+import ./slips { Mistake, Site, Slip }
+import ./working
+
+fn both_papers(problem: Problem, mistake: Mistake) -> (Script, Script)? {
+  (correct, mistaken) = (working.correct(problem), try working.mistaken(problem, mistake))
+  if mistaken.answer() == correct.answer() { return none }
+  (narration.narrate(problem, correct), narration.narrate(problem, mistaken, mistake.slip))
+}
+
+// What each working says where they part.
+fn at_parting(line: Str, slip: Slip, only_at: Site? = none) -> Text {
+  (a, b) =
+    both_papers(problems.parse(line).problem, Mistake { slip, only_at }) else panic("no slip")
+  at = first_difference(a, b) else panic("no parting")
+  "{a.beats[at].caption} | {b.beats[at].caption}"
+}
+
+test "workings part at the slip itself, and not before or after" {
+  expect at_parting("152 + 361", :forgets_carries)
+    == "5 + 6 = 11. Write 1 and carry 1. | 5 + 6 = 11. Write 1, and carry nothing."
+  expect at_parting("478 + 365", :forgets_carries, Site { place: 1 })
+    .starts_with("7 + 6 + 1 carried")
+  expect at_parting("503 - 278", :zeros_stay_ten).ends_with("10 stays as it is, and 3 becomes 13.")
+  expect at_parting("47 x 26", :stops_after_one_row).ends_with("1 zero. | So the answer is 282.")
+  expect at_parting("47 x 26", :no_placeholders).ends_with("starting in the ones column.")
+  expect at_parting("47 x 26", :adds_rows_without_carries).starts_with("8 + 4 = 12.")
+  expect at_parting("4239 / 7", :skips_zeros)
+    == "7 doesn't go into 3. Write 0. | 7 doesn't go into 3. Write nothing, and move on."
+  expect at_parting("4239 / 7", :drops_remainder).ends_with("| The 4 left over is ignored.")
+  expect at_parting("75 / 3", :loses_leftovers).ends_with("forgotten. Bring down the 5 to make 5.")
+}
+
+test "a missing carry's square is the one in dispute" {
+  (a, b) = both_papers(problems.parse("58 + 67").problem, Mistake { slip: :forgets_carries })
+    else panic("no slip")
+  expect disputed(a.beats[1].strokes, b.beats[1].strokes) == [cell_at(1, -1).span()]
+}
+
+test "workings with different answers always part, over something that can be seen" (
+  sample: Sample,
+) {
+  for slip in Slip.all {
+    (a, b) = both_papers(sample.problem(), Mistake { slip }) else continue
+    at = first_difference(a, b) else panic("{slip.name} never parts")
+    expect not disputed(a.beats[at].strokes, b.beats[at].strokes).is_empty()
+  }
+}
