@@ -4,7 +4,7 @@ import ./script { Cell, Figure, Script, Span, Stroke }
 
 pub const square = 44
 
-// The squares that are drawn on, inclusive.
+// A rectangle of squares, inclusive.
 pub data Bounds { left: Int = 0, right: Int = 0, top: Int = 0, bottom: Int = 0 }
 
 pub fn Bounds.columns(self) -> Int { @right - @left + 1 }
@@ -22,6 +22,7 @@ pub fn Bounds.around(self, other: Bounds) -> Bounds {
 // Tens are broken up in this many rows, which are kept clear at the top of the paper.
 const tray_rows = 2
 
+// The squares that are drawn on, and some room above them.
 pub fn bounds_of(paper: Script) -> Bounds {
   var bounds = Bounds {}, needs_tray = false
   for beat in paper.beats {
@@ -32,7 +33,7 @@ pub fn bounds_of(paper: Script) -> Bounds {
     }
   }
 
-  if needs_tray { bounds.top -= tray_rows }
+  bounds.top -= if needs_tray { tray_rows } else { 1 }
   bounds
 }
 

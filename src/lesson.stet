@@ -1,7 +1,9 @@
 // Puts together all that's said and shown about one exercise.
 import ./diagnosis { Verdict }
 import ./narration
-import ./picture { Panel, Picture }
+import ./picture { Panel, Parting, Picture }
+import ./parting
+import ./slips { Mistake }
 import ./problem { Exercise }
 import ./report
 import ./timeline
@@ -29,12 +31,38 @@ pub fn Lesson.summary(self) -> List<Text> {
   ["{@exercise.problem} = {@correct.answer()}"] + @findings()
 }
 
-pub fn Lesson.picture(self) -> Picture {
-  paper = narration.narrate(@exercise.problem, @correct)
-  starts = timeline.alone(paper)
-  Picture {
-    title: "{@exercise.problem}",
-    panels: [Panel { role: :correct, paper, starts }],
-    findings: @findings(),
+pub fn Lesson.blamed(self) -> List<Mistake> {
+  if @verdict is some(:wrong(mistakes)) { mistakes } else { [] }
+}
+
+// Shows the correct working, beside that of one of the blamed mistakes if it's given.
+pub fn Lesson.picture(self, replayed: Mistake?) -> Picture {
+  problem = @exercise.problem
+  title = "{problem}"
+  heading = "The correct working"
+  paper = narration.narrate(problem, @correct)
+  mistake = replayed else {
+    starts = timeline.alone(paper)
+    return Picture {
+      title,
+      panels: [Panel { role: :correct, heading, paper, starts }],
+      findings: @findings(),
+    }
   }
+
+  mistaken = working.mistaken(problem, mistake) else panic("a blamed mistake has a working")
+  replay = narration.narrate(problem, mistaken, mistake.slip)
+  at = parting.first_difference(paper, replay) else panic("different answers are drawn differently")
+  times = timeline.side_by_side(paper, replay, at)
+  squares = parting.disputed(paper.beats[at].strokes, replay.beats[at].strokes)
+  panels: List<Panel> = [
+    Panel { role: :correct, heading, paper, starts: times.correct },
+    Panel {
+      role: :pupil,
+      heading: "The pupil's, with {mistake.slip.label()}",
+      paper: replay,
+      starts: times.pupil,
+    },
+  ]
+  Picture { title, panels, parting: Parting { squares, times }, findings: @findings() }
 }

@@ -3,6 +3,7 @@ import io
 import system
 import ./lesson { Lesson }
 import ./problem
+import ./slips { Mistake }
 
 // Works a problem as on paper, as an animated SVG, and finds the slip behind a wrong answer.
 data Options {
@@ -10,13 +11,15 @@ data Options {
   // standard input
   words: Words,
   out: cli.File?,  // save the picture here, instead of printing it
+  replay: Rank?,   // which of the listed slips to replay, if not the first
   text: Bool,      // print only the answer and the findings, and draw nothing
 } where not (text and out is not none), "--text draws nothing, so there's nothing for --out to save"
 
+type Rank = Int where it >= 1
 type Words = List<Text> where it.size > 0
 
 Options is cli.Cli {
-  words as "PROBLEM", out as "-o --out FILE", text as "-t --text"
+  words as "PROBLEM", out as "-o --out FILE", replay as "-r --replay N", text as "-t --text"
 }
 
 const bad_input: u8 = 2
@@ -30,14 +33,14 @@ fn stop(exit_code: u8, message: Str) -> u8 {
   io.report(exit_code, "arithmetic: {system.unquoted_line(message)}")
 }
 
-fn show(taught: Lesson, options: Options) {
+fn show(taught: Lesson, replayed: Mistake?, options: Options) {
   summary = taught.summary().join("\n")
   if options.text {
     io.with_stdout(add => add("{summary}\n"))
     return
   }
 
-  picture = taught.picture()
+  picture = taught.picture(replayed)
   io.save_or_print(options.out?.path(), add => picture.write(add))
 
   // This goes to standard error, so that it can't end up in the picture.
@@ -48,7 +51,18 @@ fn main() -> u8 {
   options = cli.read<Options>("arithmetic") catch e { return cli.report(e) }
   typed = typed_text(options.words) catch e { return stop(bad_input, "{e}") }
   exercise = problem.parse(typed) catch refusal { return stop(bad_input, refusal.message) }
-  show(Lesson(exercise), options) catch e { return stop(output_lost, "{e}") }
+  taught = Lesson(exercise)
+  blamed = taught.blamed()
+  if options.replay is some(rank) and rank > blamed.size {
+    return stop(
+      bad_input,
+      "there's no slip {rank} to replay, as the answer fits {blamed.size.with_noun("slip", "slips")}",
+    )
+  }
+
+  show(taught, blamed.get((options.replay else 1) - 1), options) catch e {
+    return stop(output_lost, "{e}")
+  }
 
   0
 }

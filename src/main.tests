@@ -63,3 +63,28 @@ test "a picture that can't be saved is reported" with scenarios {
     expect run_command("58 + 67 --text -o sum.svg").exit_code == 2
   })
 }
+
+test "every slip that fits is listed, and any of them can be replayed" with scenarios {
+  with_tool(() => {
+    first = run_command("503 - 278 = 325")
+    expect first.stderr.lines() == [
+      "503 − 278 = 225",
+      "The pupil's answer, 325, is wrong. Each of these slips gives it:",
+      "1. zero-becomes-nine: Borrows from a 0 by making it 9, and goes no further left.",
+      "2. nines-for-free: Borrows across zeros, but doesn't reduce the digit beyond them.",
+    ]
+    expect first.stdout.contains("with zero-becomes-nine<")
+      and first.stdout.contains(">2. nines-for-free")
+    expect first.stdout.contains("This is where they part")
+    expect run_command("503 - 278 = 325 --replay 2").stdout.contains("with nines-for-free<")
+    expect run_command("503 - 278 = 325 --replay 3")
+      == refused("there's no slip 3 to replay, as the answer fits 2 slips")
+  })
+}
+
+test "with no slip to blame, only the correct working is drawn" with scenarios {
+  with_tool(() => {
+    drawn = run_command(each("503 - 278", "503 - 278 = 225", "503 - 278 = 7")).stdout
+    expect drawn.contains(`<g class="correct"`) and not drawn.contains(`<g class="pupil"`)
+  })
+}

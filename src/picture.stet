@@ -2,19 +2,25 @@
 import io
 import markup
 import ./drawing { Bounds, square }
-import ./script { Script }
+import ./script { Script, Span }
 import ./timeline
 import ./wrapping { wrap }
 
-pub table Role | heading: Str {
-  correct      | "The correct working"
-}
+pub type Role = correct | pupil
 
 // `starts` has the time of each of the script's beats.
-pub data Panel { role: Role, paper: Script, starts: List<Duration> }
+pub data Panel { role: Role, heading: Text, paper: Script, starts: List<Duration> }
   where starts.size == paper.beats.size
 
-pub data Picture { title: Text, panels: List<Panel>, findings: List<Text> }
+// Where and when two workings part.
+pub data Parting { squares: List<Span>, times: timeline.Comparison }
+
+pub data Picture {
+  title: Text,
+  panels: List<Panel>,
+  parting: Parting? = none,
+  findings: List<Text>,
+}
 
 const style: Html = embed "style.html"
 
@@ -62,12 +68,12 @@ fn Card.paper_height(self) -> Int { (@bounds.rows() + 1) * square }
 fn Card.height(self) -> Int { @paper_top + @paper_height() }
 
 // The page is written a piece at a time, since a long working makes a very large one.
-fn Card.write(self, panel: Panel, x: Int, y: Int, put: fn(Html) fails io.Error) {
+fn Card.write(self, panel: Panel, parting: Parting?, x: Int, y: Int, put: fn(Html) fails io.Error) {
   put("""
     <g class="{panel.role.name}" transform="translate({x} {y})">
     <rect class="card" width="{@width()}" height="{@height()}"/>
     <rect class="tab" width="{@width()}" height="{heading_height}"/>
-    <text class="heading" x="{padding}" y="24">{panel.role.heading}</text>
+    <text class="heading" x="{padding}" y="24">{panel.heading}</text>
     <g transform="translate(0 {@paper_top})"><rect fill="url(#grid)" width="{@width()}" height="{@paper_height()}"/></g>
     """)
   for at, beat in panel.paper.beats {
@@ -84,6 +90,11 @@ fn Card.write(self, panel: Panel, x: Int, y: Int, put: fn(Html) fails io.Error) 
     put(drawing.timed(patches, panel.starts[at], panel.starts.get(at + 1)))
   }
 
+  if parting is some(parted) {
+    rings = parted.squares.map(span => drawing.patch(span, "disputed"))
+    put(drawing.timed(rings, parted.times.pause_start, none))
+  }
+
   for at, beat in panel.paper.beats {
     var now = panel.starts[at] + timeline.lead_in
     for stroke in beat.strokes {
@@ -93,6 +104,24 @@ fn Card.write(self, panel: Panel, x: Int, y: Int, put: fn(Html) fails io.Error) 
   }
 
   put("</g></g>")
+}
+
+// A line above the cards that says what to watch.
+fn commentary(times: timeline.Comparison, y: Int) -> List<Html> {
+  banner: Html = """
+    <g transform="translate({margin} {y})"><rect class="banner" width="260" height="30" rx="15"/><path class="heading" d="M18 8h5v14h-5zM27 8h5v14h-5z"/><text class="heading" x="44" y="21">This is where they part</text></g>
+    """
+  [
+    remark("Watch for where the two workings part.", y, 0s, times.pause_start),
+    drawing.timed([banner], times.pause_start, times.pause_end),
+    remark("The pupil goes on…", y, times.pause_end, times.pupil_end),
+    remark("…and this is how it should go.", y, times.pupil_end, times.end),
+    remark("The red rings mark where they parted.", y, times.end, none),
+  ]
+}
+
+fn remark(words: Text, y: Int, start: Duration, end: Duration?) -> Html {
+  drawing.timed(Font.words.draw([words], margin, y + 4), start, end)
 }
 
 // The style sheet makes these work, so the picture needs no script.
@@ -129,9 +158,11 @@ pub fn Picture.write(self, add: fn([u8]) fails io.Error) {
       """,
     add,
   )
+  if @parting is some(parted) { put_line("{commentary(parted.times, toolbar_top)}", add) }
   for at, panel in @panels {
     card.write(
       panel,
+      @parting,
       margin + at * (card.width() + margin),
       cards_top,
       piece => put_line(piece, add),

@@ -28,6 +28,10 @@ svg { font-family: "Trebuchet MS", "Liberation Sans", Arial, sans-serif; fill: #
 .box { stroke: currentColor; stroke-width: 3; animation-duration: .6s }
 .focus { fill: #ffe680; fill-opacity: .6 }
 
+.disputed { fill: #e5382a; fill-opacity: .08; stroke: #e5382a; stroke-width: 2.5;
+  animation: pulse 1s var(--t) 5 }
+.banner { fill: #e5382a }
+
 .lasting { animation: fade .25s var(--t) backwards }
 .passing { opacity: 0; animation: show var(--d) var(--t) }
 
@@ -43,6 +47,7 @@ svg:has(#replay:active) * { animation-name: none !important }
 
 @keyframes fade { from { opacity: 0 } }
 @keyframes show { from, to { opacity: 1 } }
+@keyframes pulse { 50% { fill-opacity: .35; stroke-width: 5 } }
 @keyframes write { from { opacity: 0; transform: scale(1.5) } }
 @keyframes draw { from { stroke-dashoffset: 1; opacity: 0 } 5% { opacity: 1 } }
 @keyframes float {
