@@ -17,15 +17,14 @@ pub fn first_difference(a: Script, b: Script) -> Size? {
   none
 }
 
-// The squares that one beat marks and the other doesn't, or marks differently.
+// The squares to point out, of those that one beat marks and the other doesn't. If they differ in
+// what they write, the crossing out and ruling that go with it would only be clutter.
 pub fn disputed(a: [Stroke], b: [Stroke]) -> List<Span> {
   (in_a, in_b) = (Set.of(a), Set.of(b))
-  var squares = Set<Span>()
-  for stroke in a + b {
-    if not (in_a.has(stroke) and in_b.has(stroke)) and stroke is not :rule_under(_) {
-      squares.add(stroke.span())
-    }
+  var differing = (a + b).filter(stroke => not (in_a.has(stroke) and in_b.has(stroke)))
+  if differing.any(stroke => stroke is :write(_)) {
+    differing.retain(stroke => stroke is :write(_))
   }
 
-  squares.keys()
+  Set.of(differing.map(stroke => stroke.span())).keys()
 }

@@ -40,6 +40,12 @@ test "a missing carry's square is the one in dispute" {
   expect disputed(a.beats[1].strokes, b.beats[1].strokes) == [cell_at(1, -1).span()]
 }
 
+test "a disputed borrow is pointed out by its new digit alone" {
+  (a, b) = both_papers(problems.parse("52 - 38").problem, Mistake { slip: :forgets_to_reduce })
+    else panic("no slip")
+  expect disputed(a.beats[1].strokes, b.beats[1].strokes) == [cell_at(1, -1).span()]
+}
+
 test "workings with different answers always part, over something that can be seen" (
   sample: Sample,
 ) {
