@@ -1,6 +1,7 @@
 import big
 import ./number { Digit, Number }
 import ./problem { Operation, Problem }
+import ./slips { Mistake, Site }
 
 pub fn n(digits: Str) -> Number { Number.parse(digits) else panic("not a number: {digits}") }
 
@@ -32,4 +33,22 @@ pub fn Sample.problem(self) -> Problem {
     :multiplication => :multiply(a, b)
     :division => :divide(a, if b.is_zero() { n("7") } else { b })
   }
+}
+
+// Every column in which a lapse could be made, and more.
+pub fn every_lapse(problem: Problem) -> List<Mistake> {
+  width = problem.numbers().sum(each => each.width())
+  var rows: List<Size?> = [none], lapses = List<Mistake>()
+  if problem is :multiply(_, bottom) {
+    for row in 0..bottom.width() { rows.push(row) }
+  }
+
+  for row in rows {
+    for place in 0..width {
+      lapses.push(Mistake { slip: :forgets_carries, only_at: Site { row, place } })
+      lapses.push(Mistake { slip: :forgets_to_reduce, only_at: Site { row, place } })
+    }
+  }
+
+  lapses
 }
