@@ -12,3 +12,16 @@
 4. A right answer is never called wrong or blamed on a slip, and a wrong one is never called right.
 5. The digits in the picture are those of the working, and none is written over another.
 6. The animation pauses at the first step where the two workings differ, and not before.
+
+## Other rules that a user would notice
+- Only an addition may have more than two numbers, and a problem can't mix operations.
+- The signs are `+`, then `-` `−` `–`, then `x` `X` `*` `×`, and then `/` `÷` `:`. A remainder follows `r`, `rem` or `remainder`.
+- A comma in a number has to mark thousands, so "3,5" is refused.
+- Subtraction is by decomposition, and multiplication starts with the ones digit and writes placeholder zeros.
+- Slips are listed in the catalog's order, with lapses in a single column last. That isn't an order of likelihood.
+- A slip that fits as a habit isn't listed again as a lapse. Otherwise each column where a lapse fits is listed.
+- In a multiplication, a lapse with no row named is in the final addition. A habit in carrying applies to the rows, and not to that addition.
+- A slip that would leave the pupil with nothing to borrow from gives no answer, and so is never blamed.
+- If the answer is right, or no slip fits, only the correct working is drawn, with the verdict under it.
+- After the pause, which lasts 5 seconds, the pupil's working finishes first, and then the correct one.
+- In long division, each product and each subtraction is one step, with no carries or borrows shown.
