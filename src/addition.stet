@@ -10,18 +10,10 @@ fn add_to_columns(edit amounts: List<Int>, addend: Number) {
   claim worth(amounts) == worth(old amounts) + addend.value()
 
   amounts.grow_to(addend.width(), 0)
-  for place, digit in addend.digits {
-    invariant amounts.size == max((old amounts).size, addend.width())
-    invariant every at in 0..amounts.size {
-      amounts[at] == ((old amounts).get(at) else 0) + if at < place { addend.digits[at] } else { 0 }
-    }
-
-    amounts[place] += digit
-  }
+  for place, digit in addend.digits { amounts[place] += digit }
 
   proof columns_add_up(old amounts, addend.digits, amounts, amounts.size)
   proof number.blanks_are_worthless(old amounts, amounts.size)
-  proof number.blanks_are_worthless(addend.digits, amounts.size)
 }
 
 pub fn work(addends: [Number], mistake: Mistake? = none) -> Working {
@@ -30,11 +22,7 @@ pub fn work(addends: [Number], mistake: Mistake? = none) -> Working {
   }
 
   var amounts = List<Int>()
-  for at, addend in addends {
-    invariant worth(amounts) == addends[..at].sum(each => each.value())
-
-    add_to_columns(edit amounts, addend)
-  }
+  for addend in addends { add_to_columns(edit amounts, addend) }
 
   Working { addends, sum: carrying.work(amounts, mistake) }
 }

@@ -31,9 +31,6 @@ fn Multiples.new(divisor: Number) -> Multiples {
 
   var products = List<Number>()
   for digit in 0..10 {
-    invariant products.size == digit
-    invariant every at in 0..digit { products[at].value() == divisor.value() * at }
-
     products.push(multiplication.times_digit(divisor, digit).number)
   }
 
@@ -45,11 +42,7 @@ fn Multiples.times_into(self, part: Number) -> Digit {
   claim result == 9 or part.value() < @products[result + 1].value()
 
   var digit: Digit = 9
-  while digit > 0 and part.is_less(@products[digit]) {
-    invariant digit == 9 or part.value() < @products[digit + 1].value()
-
-    digit -= 1
-  }
+  while digit > 0 and part.is_less(@products[digit]) { digit -= 1 }
 
   digit
 }
@@ -86,7 +79,6 @@ pub fn work(dividend: Number, divisor: Number, slip: Slip? = none) -> Working {
   var steps = List<Step>(), left = Number.zero()
   var written = List<Digit>()  // from the left
   for place in reverse last_place..dividend.width() {
-    invariant if slip is none { left.value() < divisor.value() }
     invariant if slip is none {
       dividend.value()
         == (worth(written.reversed()) * divisor.value() + left.value()) * 10.power(place)

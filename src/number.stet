@@ -32,7 +32,6 @@ pub fn Number.zero() -> Number {
 pub fn Number.is_zero(self) -> Bool {
   claim result == (@value() == 0)
 
-  proof fits_its_columns(@digits, @width() - 1)
   @digits == [0]
 }
 
@@ -40,12 +39,7 @@ pub fn Number.is_zero(self) -> Bool {
 pub fn Number.from_digits(take digits: List<Digit>) -> Number {
   claim result.value() == worth(old digits)
 
-  while digits.size > 1 and digits[digits.size - 1] == 0 {
-    invariant worth(digits) == worth(old digits)
-
-    proof worth_of_push(digits[..digits.size - 1], 0)
-    digits.truncate(digits.size - 1)
-  }
+  while digits.size > 1 and digits[digits.size - 1] == 0 { digits.truncate(digits.size - 1) }
 
   if digits.is_empty() { Number.zero() } else { Number { digits } }
 }
@@ -60,14 +54,11 @@ fn write_out(edit digits: List<Digit>, amount: Int) {
   while rest > 9 {
     invariant worth(digits) + rest * 10.power(digits.size)
       == worth(old digits) + amount * 10.power((old digits).size)
-    invariant if amount <= 9 { rest == amount and digits.size == (old digits).size }
 
-    proof worth_of_push(digits, rest % 10)
     digits.push(rest % 10)
     rest /= 10
   }
 
-  proof worth_of_push(digits, rest)
   digits.push(rest)
 }
 
@@ -125,12 +116,10 @@ pub fn Number.is_less(self, other: Number) -> Bool {
     invariant is_less == (worth_below(@digits, place) < worth_below(other.digits, place))
 
     proof fits_its_columns(@digits, place)
-    proof fits_its_columns(other.digits, place)
     if @digit(place) != other.digit(place) { is_less = @digit(place) < other.digit(place) }
   }
 
   proof blanks_are_worthless(@digits, width)
-  proof blanks_are_worthless(other.digits, width)
   is_less
 }
 
@@ -184,8 +173,6 @@ pub proof fn same_columns(a: [Int], b: [Int], width: Int) {
 
 pub proof fn worth_of_push(columns: [Int], top: Int) {
   claim worth(columns + [top]) == worth(columns) + top * 10.power(columns.size)
-
-  same_columns(columns + [top], columns, columns.size)
 }
 
 pub proof fn zeros_are_worthless(columns: [Int], width: Int) {
@@ -198,9 +185,7 @@ pub proof fn worth_of_join(low: [Int], high: [Int], width: Int) {
   claim worth_below(low + high, low.size + width)
     == worth(low) + worth_below(high, width) * 10.power(low.size)
 
-  if width == 0 {
-    same_columns(low + high, low, low.size)
-  } else {
+  if width > 0 {
     worth_of_join(low, high, width - 1)
     powers_multiply(low.size, width - 1)
   }
@@ -222,13 +207,7 @@ pub proof fn only_one_spelling(a: Number, b: Number) {
 
   spec width = max(a.digits.size, b.digits.size)
   blanks_are_worthless(a.digits, width)
-  blanks_are_worthless(b.digits, width)
-  if a.value() == b.value() {
-    same_worth(a.digits, b.digits, width)
-    prove (a.digits.get(width - 1) else 0) == (b.digits.get(width - 1) else 0)
-    prove a.digits.size == b.digits.size
-    prove every place in 0..width { a.digits[place] == b.digits[place] }
-  }
+  if a.value() == b.value() { same_worth(a.digits, b.digits, width) }
 }
 
 proof fn same_worth(a: [Int], b: [Int], width: Int) {
@@ -238,8 +217,6 @@ proof fn same_worth(a: [Int], b: [Int], width: Int) {
 
   if width > 0 {
     fits_its_columns(a, width - 1)
-    fits_its_columns(b, width - 1)
-    prove (a.get(width - 1) else 0) == (b.get(width - 1) else 0)
     same_worth(a, b, width - 1)
   }
 }

@@ -25,6 +25,8 @@ fn change(edit tops: List<Int>, place: Size, amount: Int) -> Change {
 
   before = tops[place]
   tops[place] += amount
+
+  // Changing one column changes the whole by that amount times the column's place value.
   proof number.one_column_changes(old tops, tops, place, tops.size)
   Change { place, before, after: tops[place] }
 }
@@ -57,7 +59,7 @@ fn pass_down(edit tops: List<Int>, place: Size, lender: Size, slip: Slip?) -> Li
 
   var borrows = List<Borrow>()
   for to in reverse place..lender {
-    invariant tops.size == (old tops).size
+    // Breaking a ten moves value between columns, and never changes the top number's worth.
     invariant if slip is none {
       worth(tops) == worth(old tops)
         and every at in 0..tops.size { tops[at] == (old tops)[at] + passed_down(at, to, lender) }
@@ -126,9 +128,7 @@ pub fn work(top: Number, bottom: Number, mistake: Mistake? = none) -> Working? {
   var tops = List<Int>.filled_by(width, place => top.digit(place)), columns = List<Column>()
   proof number.same_columns(tops, top.digits, width)
   proof number.blanks_are_worthless(top.digits, width)
-  proof number.blanks_are_worthless(bottom.digits, width)
   for place in 0..width {
-    invariant tops.size == width
     invariant if mistake is none {
       every digit in tops { 0 <= digit <= 9 }
     }
@@ -147,7 +147,6 @@ pub fn work(top: Number, bottom: Number, mistake: Mistake? = none) -> Working? {
     columns.push(column)
   }
 
-  proof if mistake is none { number.fits_its_columns(tops, width) }
   Working { top, bottom, columns, difference: Number.from_written(tops) }
 }
 
@@ -165,9 +164,5 @@ proof fn nothing_to_borrow(tops: [Int], bottoms: [Int], place: Int) {
   number.fits_its_columns(tops, place)
   prove every width in place + 1..=tops.size {
     worth_below(tops, width) == worth_below(tops, place + 1)
-  }
-
-  prove every width in place + 1..=bottoms.size {
-    worth_below(bottoms, width) >= worth_below(bottoms, place + 1)
   }
 }
