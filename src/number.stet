@@ -123,25 +123,59 @@ pub fn Number.is_less(self, other: Number) -> Bool {
   is_less
 }
 
+// Digits such as "1234", or with a comma before each group of three, "1,234".
+pub spec fn is_numeral(text: [u8]) -> Bool {
+  groups = text.parts(',')
+  (every group in groups {
+    group.size > 0 and every byte in group { '0' <= byte <= '9' }
+  }) and every at in 1..groups.size { groups[at].size == 3 and groups[0].size <= 3 }
+}
+
+// `value_of_digits` is the library's own account of what decimal digits mean.
+pub spec fn numeral_value(text: [u8]) -> Int {
+  value_of_digits(text.filter(byte => byte != ','), 10)
+}
+
 // Reads digits such as "1234" or "1,234". Commas have to mark thousands, so that a decimal comma,
 // as in "3,5", isn't misread.
 pub fn Number.parse(text: Str) -> Number? {
+  claim (result is not none) == is_numeral(text)
+  claim if result is some(number) { number.value() == numeral_value(text) }
+
   groups = text.split(',').list()
   var digits = List<Digit>()
   for at, group in groups {
+    invariant spelled(digits) == groups[..at].flat_map(each => each.bytes)
+
     is_well_sized = if at > 0 { group.size == 3 } else { groups.size == 1 or group.size <= 3 }
     if group.is_empty() or not is_well_sized { return none }
-    for byte in group.bytes { digits.push(try byte.to_digit(10)) }
+    spec before = digits
+    for read, byte in group.bytes {
+      invariant spelled(digits) == spelled(before) + group.bytes[..read]
+
+      digits.push(try byte.to_digit(10))
+    }
   }
 
+  proof without_commas(text)
+  proof spelling_has_worth(digits)
   digits.reverse()
   Number.from_digits(digits)
 }
 
 pub Number is Shown {
   fn text(self) -> Text {
+    claim result == signed_decimal(@value())
+
     var text = ""
-    for digit in reverse @digits { text.add_int(digit) }
+    for place, digit in reverse @digits {
+      invariant text == spelled(@digits[place..].reversed())
+
+      text.add_int(digit)
+    }
+
+    proof spelling_has_worth(@digits.reversed())
+    proof one_decimal(text)
     text
   }
 }
@@ -218,5 +252,33 @@ proof fn same_worth(a: [Int], b: [Int], width: Int) {
   if width > 0 {
     fits_its_columns(a, width - 1)
     same_worth(a, b, width - 1)
+  }
+}
+
+// The characters of some digits, in the same order.
+spec fn spelled(digits: [Digit]) -> [u8] { digits.map(digit => u8('0' + digit)) }
+
+proof fn spelling_has_worth(from_left: [Digit]) {
+  claim value_of_digits(spelled(from_left), 10) == worth(from_left.reversed())
+
+  if from_left.last() is some(last) {
+    spec rest = from_left[..from_left.size - 1]
+    spelling_has_worth(rest)
+    prove from_left.reversed() == [last] + rest.reversed()
+    worth_of_join([last], rest.reversed(), rest.size)
+    prove spelled(from_left) == spelled(rest) + [u8('0' + last)]
+  }
+}
+
+proof fn without_commas(text: [u8]) {
+  claim text.parts(',').flat_map(each => each) == text.filter(byte => byte != ',')
+  decreases text.size
+
+  spec end = text.find_or_end(',')
+  filter_all(text[..end], byte => byte != ',')
+  if end < text.size {
+    without_commas(text[end + 1..])
+    prove text == text[..end] + [','] + text[end + 1..]
+    flat_map_join([text[..end]], text[end + 1..].parts(','), each => each)
   }
 }
