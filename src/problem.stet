@@ -1,5 +1,5 @@
 // What the tutor types: a problem, and perhaps her pupil's answer.
-import ./number { Number }
+import ./number { Number, is_numeral, numeral_value }
 
 pub type Addends = List<Number> where it.size >= 2
 
@@ -50,6 +50,12 @@ pub fn Problem.numbers(self) -> List<Number> {
 
 // Why the problem has no answer in whole numbers, or none if it has one.
 pub fn Problem.refusal(self) -> Refusal? {
+  claim (result is none) == match self {
+    :subtract(top, bottom) => top.value() >= bottom.value()
+    :divide(_, divisor) => divisor.value() > 0
+    :add(_) | :multiply(_, _) => true
+  }
+
   match self {
     :subtract(top, bottom) if top.is_less(bottom) => :below_zero
     :divide(_, divisor) if divisor.is_zero() => :division_by_zero
@@ -59,12 +65,23 @@ pub fn Problem.refusal(self) -> Refusal? {
 
 pub Problem is Shown {
   fn text(self) -> Text {
+    claim result
+      == @numbers().map(each => signed_decimal(each.value())).join(" {@operation().sign} ")
+
     @numbers().map(each => "{each}").join(" {@operation().sign} ")
   }
 }
 
+// Such as "225" or "3 r 2".
+pub spec fn Answer.in_decimal(self) -> [u8] {
+  whole = signed_decimal(@number.value())
+  if @remainder.value() == 0 { whole } else { whole + " r " + signed_decimal(@remainder.value()) }
+}
+
 pub Answer is Shown {
   fn text(self) -> Text {
+    claim result == @in_decimal()
+
     if @remainder.is_zero() { "{@number}" } else { "{@number} r {@remainder}" }
   }
 }
@@ -73,20 +90,49 @@ fn operation_spelled(sign: Char) -> Operation? {
   Operation.all.first_where(operation => operation.spellings.char_list().has(sign))
 }
 
-fn parse_problem(text: Str) -> Problem {
-  var signs = List<Operation>(), terms: List<Text> = [""]
-  for char in text.chars {
-    if operation_spelled(char) is some(sign) {
-      signs.push(sign)
-      terms.push("")
-    } else {
-      terms[terms.size - 1].push_char(char)
-    }
+fn signs_in(text: Str) -> List<Operation> {
+  text.char_list().filter_map(char => operation_spelled(char))
+}
+
+// What stands before, between and after the signs.
+fn terms_in(text: Str) -> List<Text> {
+  chars = text.char_list()
+  chars.split_where(char => operation_spelled(char) is not none).map(term => Text.from_chars(term))
+}
+
+// The text is this number, with perhaps some spaces around it.
+spec fn spells(text: [u8], read: Number) -> Bool {
+  is_numeral(text.trim()) and numeral_value(text.trim()) == read.value()
+}
+
+// The problem has the signs and the numbers that were typed, in their order, and no others.
+spec fn states(signs: [Operation], terms: [Text], problem: Problem) -> Bool {
+  numbers: [Number] = match problem {
+    :add(addends) => addends
+    :subtract(a, b) | :multiply(a, b) | :divide(a, b) => [a, b]
   }
 
+  signs.size > 0
+    and (every sign in signs { sign == problem.operation() })
+    and terms.size == numbers.size
+    and every at in 0..terms.size { spells(terms[at], numbers[at]) }
+}
+
+fn parse_problem(text: Str) -> Problem {
+  claim if succeeds {
+    states(signs_in(text), terms_in(text), result) and result.refusal() is none
+  }
+
+  claim every meant: Problem {
+    if states(signs_in(text), terms_in(text), meant) and meant.refusal() is none { succeeds }
+  }
+
+  (signs, terms) = (signs_in(text), terms_in(text))
   operation = signs.first() else fail Refusal.no_operation
   var numbers = List<Number>()
-  for term in terms {
+  for done, term in terms {
+    invariant numbers.size == done and every at in 0..done { spells(terms[at], numbers[at]) }
+
     numbers.push(Number.parse(term.trim()) else fail Refusal.bad_number)
   }
 
@@ -104,8 +150,31 @@ fn parse_problem(text: Str) -> Problem {
   problem
 }
 
+// Shortens each way of saying "remainder" to r.
+fn with_short_r(text: Str) -> Text {
+  text.lower_ascii().replace("remainder", "r").replace("rem", "r")
+}
+
+// The text is a number, or a number, an r and a remainder.
+spec fn gives(text: [u8], answer: Answer) -> Bool {
+  (whole, rest) = text.cut('r')
+  spells(whole, answer.number)
+    and if rest is some(left) {
+      spells(left, answer.remainder)
+    } else {
+      answer.remainder.value() == 0
+    }
+}
+
 fn parse_answer(text: Str, operation: Operation) -> Answer? {
-  spelled = text.lower_ascii().replace("remainder", "r").replace("rem", "r")
+  claim if result is some(answer) { gives(with_short_r(text), answer) }
+  claim every meant: Answer {
+    if gives(with_short_r(text), meant) {
+      (result is not none) == (operation is :division or with_short_r(text).cut('r').1 is none)
+    }
+  }
+
+  spelled = with_short_r(text)
   (whole, rest) = spelled.cut('r')
   quotient = try Number.parse(whole.trim())
   remainder = rest else return Answer { number: quotient }
@@ -115,6 +184,19 @@ fn parse_answer(text: Str, operation: Operation) -> Answer? {
 
 // Reads a line such as "503 - 278" or "17 / 5 = 3 r 2".
 pub fn parse(text: Str) -> Exercise {
+  spec question = text.cut('=').0
+  spec reply = (text.cut('=').1 else "").trim()
+  claim if succeeds {
+    states(signs_in(question), terms_in(question), result.problem)
+  }
+
+  claim if succeeds { result.problem.refusal() is none }
+  claim if succeeds {
+    (result.pupil_answer is none) == (reply == "" or reply == "?")
+  }
+
+  claim if succeeds and result.pupil_answer is some(answer) { gives(with_short_r(reply), answer) }
+
   (left, right) = text.cut('=')
   problem = parse_problem(left)
   typed = (right else "").trim()
