@@ -5,9 +5,30 @@ import ./slips { Mistake }
 
 pub data Working { addends: List<Number>, sum: carrying.Line }
 
+spec fn widest(addends: [Number]) -> Int {
+  claim result >= 0 and every addend in addends { addend.digits.size <= result }
+
+  last = addends.last() else return 0
+  max(widest(addends[..addends.size - 1]), last.digits.size)
+}
+
+// What the digits in each column come to.
+pub spec fn column_sums(addends: [Number]) -> [Int] {
+  range_list(0, widest(addends))
+    .map(place => addends.sum(addend => addend.digits.get(place) else 0))
+}
+
+pub spec fn Working.is_right(self, addends: [Number]) -> Bool {
+  @addends == addends and @sum.is_right(column_sums(addends))
+}
+
 // Adds a number's digits to the amounts in their columns, and carries nothing.
 fn add_to_columns(edit amounts: List<Int>, addend: Number) {
   claim worth(amounts) == worth(old amounts) + addend.value()
+  claim amounts.size == max((old amounts).size, addend.digits.size)
+  claim every place, amount in amounts {
+    amount == ((old amounts).get(place) else 0) + (addend.digits.get(place) else 0)
+  }
 
   amounts.grow_to(addend.width(), 0)
   for place, digit in addend.digits { amounts[place] += digit }
@@ -21,9 +42,19 @@ pub fn work(addends: [Number], mistake: Mistake? = none) -> Working {
     result.sum.number.value() == addends.sum(addend => addend.value())
   }
 
-  var amounts = List<Int>()
-  for addend in addends { add_to_columns(edit amounts, addend) }
+  claim if mistake is none { result.is_right(addends) }
 
+  var amounts = List<Int>()
+  for at, addend in addends {
+    invariant amounts.size == widest(addends[..at])
+    invariant every place: Int {
+      (amounts.get(place) else 0) == addends[..at].sum(each => each.digits.get(place) else 0)
+    }
+
+    add_to_columns(edit amounts, addend)
+  }
+
+  prove amounts == column_sums(addends)
   Working { addends, sum: carrying.work(amounts, mistake) }
 }
 

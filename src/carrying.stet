@@ -11,6 +11,20 @@ pub data Column {
 
 pub data Line { columns: List<Column>, number: Number }
 
+pub spec fn Line.carried_into(self, place: Int) -> Int { @columns.get(place - 1)?.carry else 0 }
+
+// Every column totals its amount and the carry, and all of that total is written or carried on.
+// The line's number is what's written.
+pub spec fn Line.is_right(self, amounts: [Int]) -> Bool {
+  @columns.size == amounts.size
+    and @number.value() == worth(@columns.map(column => column.written))
+    and every place, column in @columns {
+      column.total == amounts[place] + @carried_into(place)
+        and column.total == column.carry * 10 + column.written
+        and if place == amounts.size - 1 { column.carry == 0 } else { column.written <= 9 }
+    }
+}
+
 fn settle(total: Size, is_last: Bool, slip: Slip?) -> Column {
   (written, carry) = match slip {
     some(:drops_last_carry) if is_last => (total % 10, 0)
@@ -33,10 +47,20 @@ pub fn work(
   carry_weight: Digit = 1,
 ) -> Line {
   claim if mistake is none and carry_weight == 1 { result.number.value() == worth(amounts) }
+  claim if mistake is none and carry_weight == 1 { result.is_right(amounts) }
 
   var columns = List<Column>(), written = List<Int>(), carry: Size = 0
   for place, amount in amounts {
     invariant written.size == place and (place < amounts.size or carry == 0)
+    invariant written == columns.map(column => column.written)
+    invariant carry == (columns.get(place - 1)?.carry else 0)
+    invariant if mistake is none and carry_weight == 1 {
+      every at, column in columns {
+        column.total == amounts[at] + (columns.get(at - 1)?.carry else 0)
+          and column.total == column.carry * 10 + column.written
+      }
+    }
+
     invariant if mistake is none {
       every at in 0..min(place, amounts.size - 1) { written[at] <= 9 }
     }

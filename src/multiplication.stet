@@ -12,6 +12,26 @@ pub data Row { shift: Size, line: carrying.Line }
 
 pub data Working { top: Number, bottom: Number, rows: List<Row>, total: addition.Working }
 
+// Each of the top number's digits, times one digit.
+pub spec fn digit_products(top: Number, factor: Int) -> [Int] {
+  top.digits.map(digit => digit * factor)
+}
+
+// Each digit of the bottom number has its row, which is moved over to that digit's column. The
+// rows are then added up.
+pub spec fn Working.is_right(self, top: Number, bottom: Number) -> Bool {
+  @top == top
+    and @bottom == bottom
+    and @rows.size == bottom.digits.size
+    and @total.addends.size == @rows.size
+    and @total.is_right(@total.addends)
+    and every place, row in @rows {
+      row.shift == place
+        and row.line.is_right(digit_products(top, bottom.digits[place]))
+        and @total.addends[place].value() == row.line.number.value() * 10.power(place)
+    }
+}
+
 pub fn times_digit(
   top: Number,
   factor: Digit,
@@ -19,10 +39,12 @@ pub fn times_digit(
   row: Size = 0,
 ) -> carrying.Line {
   claim if mistake is none { result.number.value() == top.value() * factor }
+  claim if mistake is none { result.is_right(digit_products(top, factor)) }
 
   slip = mistake?.slip
   products: List<Int> = top.digits.map(digit => table_fact(digit, factor, slip))
   proof if mistake is none { columns_scale(top.digits, factor, products, products.size) }
+  prove if mistake is none { products == digit_products(top, factor) }
   carry_weight = if slip is some(:adds_carry_first) { factor } else { 1 }
   carrying.work(products, mistake, row, carry_weight)
 }
@@ -51,6 +73,8 @@ pub fn work(top: Number, bottom: Number, mistake: Mistake? = none) -> Working {
     result.total.sum.number.value() == top.value() * bottom.value()
   }
 
+  claim if mistake is none { result.is_right(top, bottom) }
+
   slip = mistake?.slip
   row_count = if slip is some(:stops_after_one_row | :column_by_column) {
     1
@@ -62,6 +86,15 @@ pub fn work(top: Number, bottom: Number, mistake: Mistake? = none) -> Working {
   for place in 0..row_count {
     invariant if mistake is none {
       addends.sum(addend => addend.value()) == top.value() * worth_below(bottom.digits, place)
+    }
+
+    invariant rows.size == place and addends.size == place
+    invariant if mistake is none {
+      every at, row in rows {
+        row.shift == at
+          and row.line.is_right(digit_products(top, bottom.digits[at]))
+          and addends[at].value() == row.line.number.value() * 10.power(at)
+      }
     }
 
     line = if slip is some(:column_by_column) {
