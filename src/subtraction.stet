@@ -18,6 +18,72 @@ pub data Column {
 
 pub data Working { top: Number, bottom: Number, columns: List<Column>, difference: Number }
 
+// The top row, as it stands once these borrows have been written on it.
+spec fn rewritten(row: [Int], borrows: [Borrow]) -> [Int] {
+  claim result.size == row.size
+
+  last = borrows.last() else return row
+  before = rewritten(row, borrows[..borrows.size - 1])
+  with_column(
+    with_column(before, last.lender.place, last.lender.after),
+    last.receiver.place,
+    last.receiver.after,
+  )
+}
+
+// The same, once these columns have been worked and replaced by their digits of the answer.
+spec fn worked(row: [Int], columns: [Column]) -> [Int] {
+  claim result.size == row.size
+
+  last = columns.last() else return row
+  before = worked(row, columns[..columns.size - 1])
+  with_column(rewritten(before, last.borrows), columns.size - 1, last.written)
+}
+
+spec fn with_column(row: [Int], place: Int, amount: Int) -> [Int] {
+  if 0 <= place < row.size { row.with_item_at(place, amount) } else { row }
+}
+
+// It crosses out what really stands in the row, and trades one for ten in the next column down.
+spec fn Borrow.is_right(self, row: [Int], to: Int) -> Bool {
+  @receiver.place == to
+    and @lender.place == to + 1
+    and row.get(to + 1) == @lender.before
+    and @lender.after == @lender.before - 1
+    and @lender.after >= 0
+    and row.get(to) == @receiver.before
+    and @receiver.after == @receiver.before + 10
+}
+
+// They bring a ten down, a column at a time, as far as `place`.
+spec fn are_right(borrows: [Borrow], row: [Int], place: Int) -> Bool {
+  last = borrows.last() else return true
+  earlier = borrows[..borrows.size - 1]
+  are_right(earlier, row, place + 1) and last.is_right(rewritten(row, earlier), place)
+}
+
+// It borrows only if it's short, and then writes the difference, which is one digit.
+spec fn Column.is_right(self, row: [Int], place: Int, bottom: Int) -> Bool {
+  are_right(@borrows, row, place)
+    and (@borrows.size > 0) == ((row.get(place) else 0) < bottom)
+    and rewritten(row, @borrows).get(place) == @top
+    and @bottom == bottom
+    and @written == @top - bottom
+    and 0 <= @written <= 9
+}
+
+pub spec fn Working.is_right(self, top: Number, bottom: Number) -> Bool {
+  width = max(top.digits.size, bottom.digits.size)
+  row = range_list(0, width).map(place => top.digits.get(place) else 0)
+  @top == top
+    and @bottom == bottom
+    and @columns.size == width
+    and @difference.value() == worth(@columns.map(column => column.written))
+    and every place, column in @columns {
+      column.is_right(worked(row, @columns[..place]), place, bottom.digits.get(place) else 0)
+    }
+}
+
 fn change(edit tops: List<Int>, place: Size, amount: Int) -> Change {
   require place < tops.size
   claim tops == (old tops).with_item_at(place, (old tops)[place] + amount)
@@ -57,12 +123,24 @@ fn pass_down(edit tops: List<Int>, place: Size, lender: Size, slip: Slip?) -> Li
       and every at in 0..tops.size { tops[at] == (old tops)[at] + passed_down(at, place, lender) }
   }
 
+  claim tops == rewritten(old tops, result) and result.size > 0
+  claim if slip is none and (old tops)[lender] > 0 and (every digit in old tops { digit >= 0 }) {
+    are_right(result, old tops, place)
+  }
+
   var borrows = List<Borrow>()
   for to in reverse place..lender {
     // Breaking a ten moves value between columns, and never changes the top number's worth.
     invariant if slip is none {
       worth(tops) == worth(old tops)
         and every at in 0..tops.size { tops[at] == (old tops)[at] + passed_down(at, to, lender) }
+    }
+
+    invariant tops == rewritten(old tops, borrows) and borrows.size == lender - to
+    invariant if slip is none
+        and (old tops)[lender] > 0
+        and (every digit in old tops { digit >= 0 }) {
+      are_right(borrows, old tops, to)
     }
 
     from = to + 1
@@ -103,6 +181,13 @@ fn instead_of_borrowing(top: Int, bottom: Digit, slip: Slip?) -> Int? {
 }
 
 fn subtract_column(edit tops: List<Int>, place: Size, bottom: Digit, slip: Slip?) -> Column? {
+  claim if slip is none
+      and (every digit in old tops { 0 <= digit <= 9 })
+      and result is some(column) {
+    column.is_right(old tops, place, bottom)
+      and tops == rewritten(old tops, column.borrows).with_item_at(place, column.written)
+  }
+
   var borrows = List<Borrow>()
   if tops[place] < bottom {
     if instead_of_borrowing(tops[place], bottom, slip) is some(written) {
@@ -123,12 +208,25 @@ pub fn work(top: Number, bottom: Number, mistake: Mistake? = none) -> Working? {
     working.difference.value() == top.value() - bottom.value()
   }
 
+  claim if mistake is none and result is some(working) { working.is_right(top, bottom) }
+
   // Each column of `tops` is replaced by its digit of the answer, from the right.
   width = max(top.width(), bottom.width())
   var tops = List<Int>.filled_by(width, place => top.digit(place)), columns = List<Column>()
   proof number.same_columns(tops, top.digits, width)
   proof number.blanks_are_worthless(top.digits, width)
+  spec row = range_list(0, width).map(place => top.digits.get(place) else 0)
+  prove tops == row
   for place in 0..width {
+    invariant columns.size == place
+    invariant if mistake is none { tops == worked(row, columns) }
+    invariant if mistake is none {
+      every at, column in columns {
+        tops[at] == column.written
+          and column.is_right(worked(row, columns[..at]), at, bottom.digits.get(at) else 0)
+      }
+    }
+
     invariant if mistake is none {
       every digit in tops { 0 <= digit <= 9 }
     }
@@ -147,6 +245,7 @@ pub fn work(top: Number, bottom: Number, mistake: Mistake? = none) -> Working? {
     columns.push(column)
   }
 
+  prove if mistake is none { tops == columns.map(column => column.written) }
   Working { top, bottom, columns, difference: Number.from_written(tops) }
 }
 
