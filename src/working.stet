@@ -25,6 +25,17 @@ pub spec fn is_exact(problem: Problem, answer: Answer) -> Bool {
   }
 }
 
+// It's a working of this problem by its own method, and every step of it is right.
+pub spec fn Working.is_right(self, problem: Problem) -> Bool {
+  match (self, problem) {
+    (:addition(added), :add(addends)) => added.is_right(addends)
+    (:subtraction(taken), :subtract(top, bottom)) => taken.is_right(top, bottom)
+    (:multiplication(multiplied), :multiply(top, bottom)) => multiplied.is_right(top, bottom)
+    (:division(divided), :divide(dividend, divisor)) => divided.is_right(dividend, divisor)
+    else => false
+  }
+}
+
 pub fn Working.answer(self) -> Answer {
   match self {
     :addition(working) => Answer { number: working.sum.number }
@@ -37,6 +48,7 @@ pub fn Working.answer(self) -> Answer {
 pub fn correct(problem: Problem) -> Working {
   require problem.refusal() is none
   claim is_exact(problem, result.answer())
+  claim result.is_right(problem)
 
   match problem {
     :add(addends) => :addition(addition.work(addends))
