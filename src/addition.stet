@@ -43,9 +43,15 @@ pub fn work(addends: [Number], mistake: Mistake? = none) -> Working {
   }
 
   claim if mistake is none { result.is_right(addends) }
+  claim result.addends == addends
+  claim if mistake is some(lapse) and lapse.is_lapse() {
+    result.sum.number.value()
+      == addends.sum(addend => addend.value()) - carrying.loss(column_sums(addends), lapse, none)
+  }
 
   var amounts = List<Int>()
   for at, addend in addends {
+    invariant worth(amounts) == addends[..at].sum(each => each.value())
     invariant amounts.size == widest(addends[..at])
     invariant every place: Int {
       (amounts.get(place) else 0) == addends[..at].sum(each => each.digits.get(place) else 0)

@@ -25,6 +25,17 @@ pub spec fn Line.is_right(self, amounts: [Int]) -> Bool {
     }
 }
 
+spec fn due_into(amounts: [Int], place: Int) -> Int {
+  if place <= 0 or place >= amounts.size { return 0 }
+  (amounts[place - 1] + due_into(amounts, place - 1)) / 10
+}
+
+// What the carry that a lapse forgets in this row would have been worth.
+pub spec fn loss(amounts: [Int], lapse: Mistake, row: Size?) -> Int {
+  place = lapse.place_of(:forgets_carries, row) else return 0
+  due_into(amounts, place + 1) * 10.power(place + 1)
+}
+
 fn settle(total: Size, is_last: Bool, slip: Slip?) -> Column {
   (written, carry) = match slip {
     some(:drops_last_carry) if is_last => (total % 10, 0)
@@ -48,6 +59,9 @@ pub fn work(
 ) -> Line {
   claim if mistake is none and carry_weight == 1 { result.number.value() == worth(amounts) }
   claim if mistake is none and carry_weight == 1 { result.is_right(amounts) }
+  claim if mistake is some(lapse) and lapse.is_lapse() and carry_weight == 1 {
+    result.number.value() == worth(amounts) - loss(amounts, lapse, row)
+  }
 
   var columns = List<Column>(), written = List<Int>(), carry: Size = 0
   for place, amount in amounts {
@@ -61,7 +75,17 @@ pub fn work(
       }
     }
 
-    invariant if mistake is none {
+    invariant if mistake is some(lapse) and lapse.is_lapse() and carry_weight == 1 {
+      if place <= (lapse.place_of(:forgets_carries, row) else place) {
+        carry == due_into(amounts, place)
+          and worth(written) + carry * 10.power(place) == worth_below(amounts, place)
+      } else {
+        worth(written) + carry * 10.power(place)
+          == worth_below(amounts, place) - loss(amounts, lapse, row)
+      }
+    }
+
+    invariant if mistake is none or (mistake is some(lapse) and lapse.is_lapse()) {
       every at in 0..min(place, amounts.size - 1) { written[at] <= 9 }
     }
 
@@ -78,4 +102,25 @@ pub fn work(
   }
 
   Line { columns, number: Number.from_written(written) }
+}
+
+pub proof fn loses_its_carry(line: Line, amounts: [Int], lapse: Mistake, row: Size?) {
+  require line.is_right(amounts)
+  claim loss(amounts, lapse, row)
+    == if lapse.place_of(:forgets_carries, row) is some(place) {
+      line.carried_into(place + 1) * 10.power(place + 1)
+    } else {
+      0
+    }
+
+  if lapse.place_of(:forgets_carries, row) is some(place) {
+    carries_what_is_due(line, amounts, place + 1)
+  }
+}
+
+proof fn carries_what_is_due(line: Line, amounts: [Int], place: Int) {
+  require line.is_right(amounts)
+  claim line.carried_into(place) == due_into(amounts, place)
+
+  if place > 0 { carries_what_is_due(line, amounts, place - 1) }
 }

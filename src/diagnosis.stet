@@ -12,7 +12,7 @@ fn reproduces(problem: Problem, mistake: Mistake, answer: Answer) -> Bool {
 }
 
 pub fn judge(problem: Problem, correct: Working, pupil: Answer) -> Verdict {
-  proved require is_exact(problem, correct.answer())
+  proved require is_exact(problem, correct.answer()) and correct.is_right(problem)
   claim (result is :right) == is_exact(problem, pupil)
   claim if result is :wrong(blamed) {
     every mistake in blamed {
@@ -26,6 +26,22 @@ pub fn judge(problem: Problem, correct: Working, pupil: Answer) -> Verdict {
     }
   }
 
+  // A lapse that fits is listed, unless its slip is already listed as a habit.
+  claim if result is :wrong(blamed) {
+    every lapse: Mistake {
+      if lapse.is_lapse()
+          and working.mistaken(problem, lapse) returns some(replay)
+          and replay.answer() == pupil {
+        blamed.has(lapse) != blamed.has(Mistake { slip: lapse.slip })
+      }
+    }
+  }
+
+  claim if result is :wrong(blamed) {
+    blamed.all_distinct(mistake => mistake)
+      and every mistake in blamed { mistake.only_at is none or mistake.is_lapse() }
+  }
+
   proof only_one_answer(problem, correct.answer(), pupil)
   if pupil == correct.answer() { return :right }
 
@@ -35,6 +51,18 @@ pub fn judge(problem: Problem, correct: Working, pupil: Answer) -> Verdict {
   one_offs = lapses.suspects(correct, pupil).filter(
     lapse => not habits.has(Mistake { slip: lapse.slip }) and reproduces(problem, lapse, pupil)
   )
+  prove every lapse: Mistake {
+    if lapse.is_lapse()
+        and working.mistaken(problem, lapse) returns some(replay)
+        and replay.answer() == pupil {
+      lapses.accounts_for(lapse, correct, pupil)
+    }
+  } by {
+    if working.mistaken(problem, lapse) returns some(replay) {
+      lapses.lapse_is_accounted_for(problem, correct, lapse, replay)
+    }
+  }
+
   :wrong(habits + one_offs)
 }
 

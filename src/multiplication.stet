@@ -25,6 +25,7 @@ pub spec fn Working.is_right(self, top: Number, bottom: Number) -> Bool {
     and @rows.size == bottom.digits.size
     and @total.addends.size == @rows.size
     and @total.is_right(@total.addends)
+    and are_partial_products(@total.addends, top, bottom)
     and every place, row in @rows {
       row.shift == place
         and row.line.is_right(digit_products(top, bottom.digits[place]))
@@ -40,11 +41,18 @@ pub fn times_digit(
 ) -> carrying.Line {
   claim if mistake is none { result.number.value() == top.value() * factor }
   claim if mistake is none { result.is_right(digit_products(top, factor)) }
+  claim if mistake is some(lapse) and lapse.is_lapse() {
+    result.number.value()
+      == top.value() * factor - carrying.loss(digit_products(top, factor), lapse, row)
+  }
 
   slip = mistake?.slip
   products: List<Int> = top.digits.map(digit => table_fact(digit, factor, slip))
-  proof if mistake is none { columns_scale(top.digits, factor, products, products.size) }
-  prove if mistake is none { products == digit_products(top, factor) }
+  proof if slip is not some(:times_zero_is_same) {
+    columns_scale(top.digits, factor, products, products.size)
+  }
+
+  prove if slip is not some(:times_zero_is_same) { products == digit_products(top, factor) }
   carry_weight = if slip is some(:adds_carry_first) { factor } else { 1 }
   carrying.work(products, mistake, row, carry_weight)
 }
@@ -68,12 +76,43 @@ fn column_by_column(top: Number, bottom: Number) -> carrying.Line {
   }))
 }
 
+// What a lapse costs in one row, once that row has been moved over.
+pub spec fn row_loss(top: Number, bottom: Number, lapse: Mistake, row: Size) -> Int {
+  factor = bottom.digits.get(row) else return 0
+  carrying.loss(digit_products(top, factor), lapse, row) * 10.power(row)
+}
+
+// What it costs in the first `count` rows.
+pub spec fn rows_loss(top: Number, bottom: Number, lapse: Mistake, count: Int) -> Int {
+  row = lapse.only_at?.row else return 0
+  if row < count { row_loss(top, bottom, lapse, row) } else { 0 }
+}
+
+// Each addend is the top number times one digit, in that digit's place.
+pub spec fn are_partial_products(addends: [Number], top: Number, bottom: Number) -> Bool {
+  every place, addend in addends {
+    addend.value() == top.value() * (bottom.digits.get(place) else 0) * 10.power(place)
+  }
+}
+
 pub fn work(top: Number, bottom: Number, mistake: Mistake? = none) -> Working {
   claim if mistake is none {
     result.total.sum.number.value() == top.value() * bottom.value()
   }
 
   claim if mistake is none { result.is_right(top, bottom) }
+  claim if mistake is some(lapse) and lapse.is_lapse() {
+    result.total.sum.number.value()
+      == top.value() * bottom.value()
+        - rows_loss(top, bottom, lapse, bottom.digits.size)
+        - carrying.loss(addition.column_sums(result.total.addends), lapse, none)
+  }
+
+  claim if mistake is none
+      or (mistake is some(lapse) and lapse.is_lapse() and lapse.only_at?.row is none) {
+    result.total.addends.size == bottom.digits.size
+      and are_partial_products(result.total.addends, top, bottom)
+  }
 
   slip = mistake?.slip
   row_count = if slip is some(:stops_after_one_row | :column_by_column) {
@@ -86,6 +125,16 @@ pub fn work(top: Number, bottom: Number, mistake: Mistake? = none) -> Working {
   for place in 0..row_count {
     invariant if mistake is none {
       addends.sum(addend => addend.value()) == top.value() * worth_below(bottom.digits, place)
+    }
+
+    invariant if mistake is some(lapse) and lapse.is_lapse() {
+      addends.sum(addend => addend.value())
+        == top.value() * worth_below(bottom.digits, place) - rows_loss(top, bottom, lapse, place)
+    }
+
+    invariant if mistake is none
+        or (mistake is some(lapse) and lapse.is_lapse() and lapse.only_at?.row is none) {
+      are_partial_products(addends, top, bottom)
     }
 
     invariant rows.size == place and addends.size == place

@@ -43,6 +43,17 @@ pub data Site { row: Size? = none, place: Size }
 // A slip that's made at every chance, or else only in one column.
 pub data Mistake { slip: Slip, only_at: Site? = none }
 
+// The catalog has every slip as a habit, and these two also as a lapse in any one column.
+pub spec fn Mistake.is_lapse(self) -> Bool {
+  @only_at is not none and @slip is :forgets_carries | :forgets_to_reduce
+}
+
+// The place where a lapse forgets this slip's carry or borrow in this row, if it does.
+pub spec fn Mistake.place_of(self, slip: Slip, row: Size?) -> Int? {
+  site = try @only_at
+  if @slip == slip and site.row == row { site.place } else { none }
+}
+
 // The slip that's made in this column, if any.
 pub fn made_at(mistake: Mistake?, site: Site) -> Slip? {
   made = try mistake

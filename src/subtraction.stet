@@ -210,6 +210,16 @@ pub fn work(top: Number, bottom: Number, mistake: Mistake? = none) -> Working? {
 
   claim if mistake is none and result is some(working) { working.is_right(top, bottom) }
 
+  // A lapse makes no difference, or else gains the ten that wasn't paid for.
+  claim if mistake is some(lapse)
+      and lapse.is_lapse()
+      and lapse.slip is :forgets_to_reduce
+      and result is some(working) {
+    gain = working.difference.value() - (top.value() - bottom.value())
+    gain == 0
+      or (lapse.place_of(:forgets_to_reduce, none) is some(place) and gain == 10.power(place + 1))
+  }
+
   // Each column of `tops` is replaced by its digit of the answer, from the right.
   width = max(top.width(), bottom.width())
   var tops = List<Int>.filled_by(width, place => top.digit(place)), columns = List<Column>()
@@ -227,8 +237,17 @@ pub fn work(top: Number, bottom: Number, mistake: Mistake? = none) -> Working? {
       }
     }
 
-    invariant if mistake is none {
+    invariant if mistake is none
+        or (mistake is some(lapse) and lapse.is_lapse() and lapse.slip is :forgets_to_reduce) {
       every digit in tops { 0 <= digit <= 9 }
+    }
+
+    invariant if mistake is some(lapse) and lapse.is_lapse() and lapse.slip is :forgets_to_reduce {
+      gain = worth(tops) - (top.value() - worth_below(bottom.digits, place))
+      gain == 0
+        or (lapse.place_of(:forgets_to_reduce, none) is some(at)
+          and at < place
+          and gain == 10.power(at + 1))
     }
 
     invariant if mistake is none {
