@@ -20,15 +20,29 @@ pub fn stroke_time(stroke: Stroke) -> Duration {
 }
 
 fn beat_time(beat: Beat) -> Duration {
+  claim result > 0ms
+
   var drawing = lead_in + lead_out
-  for stroke in beat.strokes { drawing += stroke_time(stroke) }
+  for stroke in beat.strokes {
+    invariant drawing > 0ms
+
+    drawing += stroke_time(stroke)
+  }
+
   max(drawing, reading_time_per_character * beat.caption.char_count())
 }
 
 // Plays beats one after another from `now`, and returns when each starts.
 fn play(beats: [Beat], edit now: Duration) -> List<Duration> {
+  claim result.size == beats.size and now >= old now
+  claim every start in result { old now <= start <= now }
+
   var starts = List<Duration>()
-  for beat in beats {
+  for at, beat in beats {
+    invariant starts.size == at
+      and now >= old now
+      and every start in starts { old now <= start <= now }
+
     starts.push(now)
     now += beat_time(beat)
   }
@@ -52,11 +66,41 @@ pub data Comparison {
   end: Duration,
 }
 
+// Both workings have finished every beat up to `parting` when the pause starts, and neither starts
+// another until it ends.
+pub spec fn Comparison.pauses_after(self, parting: Int, correct: Script, pupil: Script) -> Bool {
+  if @correct.size != correct.beats.size or @pupil.size != pupil.beats.size { return false }
+  if not 0 <= parting < min(@correct.size, @pupil.size) { return false }
+  are_in_step = every at in 0..=parting {
+    @correct[at] == @pupil[at] and @correct[at] + shared_time(correct, pupil, at) <= @pause_start
+  }
+
+  are_in_step
+    and @pause_start == @correct[parting] + shared_time(correct, pupil, parting)
+    and @pause_end == @pause_start + 5s
+    and (every at in parting + 1..@correct.size { @correct[at] >= @pause_end })
+    and (every at in parting + 1..@pupil.size { @pupil[at] >= @pause_end })
+}
+
+spec fn shared_time(a: Script, b: Script, at: Int) -> Duration {
+  require 0 <= at < min(a.beats.size, b.beats.size)
+
+  max(beat_time(a.beats[at]), beat_time(b.beats[at]))
+}
+
 // The workings keep in step up to and including the beat in which they part, and then pause. Nobody
 // can follow two different workings at once, so the pupil's then finishes before the correct one.
 pub fn side_by_side(correct: Script, pupil: Script, parting: Size) -> Comparison {
+  claim result.pauses_after(parting, correct, pupil)
+
   var now = 0ms, together = List<Duration>()
-  for at in 0..=parting {
+  for at in 0..parting + 1 {
+    invariant together.size == at and at <= min(correct.beats.size, pupil.beats.size)
+    invariant every done, start in together { start + shared_time(correct, pupil, done) <= now }
+    invariant if at > 0 {
+      now == together[at - 1] + shared_time(correct, pupil, at - 1)
+    }
+
     together.push(now)
     now += max(beat_time(correct.beats[at]), beat_time(pupil.beats[at]))
   }
