@@ -7,12 +7,24 @@ import ./slips { Mistake }
 import ./problem { Exercise }
 import ./report
 import ./timeline
-import ./working { Working }
+import ./working { Working, is_exact }
 
 // There's a verdict if the exercise has a pupil's answer.
-pub type Lesson { exercise: Exercise, correct: Working, verdict: Verdict? }
+pub type Lesson { pub readonly exercise: Exercise, correct: Working, verdict: Verdict? }
+  claim @correct.is_right(@exercise.problem) and is_exact(@exercise.problem, @correct.answer())
+  claim match (@exercise.pupil_answer, @verdict) {
+    (some(pupil), some(verdict)) => verdict == diagnosis.judge(@exercise.problem, @correct, pupil)
+    (none, none) => true
+    else => false
+  }
+
+  claim if @exercise.pupil_answer is some(pupil) {
+    (@verdict is some(:right)) == is_exact(@exercise.problem, pupil)
+  }
 
 pub fn Lesson.new(take exercise: Exercise) -> Lesson {
+  claim result.exercise == old exercise
+
   correct = working.correct(exercise.problem)
   var verdict: Verdict? = none
   if exercise.pupil_answer is some(pupil) {
@@ -23,20 +35,61 @@ pub fn Lesson.new(take exercise: Exercise) -> Lesson {
 }
 
 fn Lesson.findings(self) -> List<Text> {
+  claim result.size == if @exercise.pupil_answer is none { 0 } else { 1 + @blamed().size }
+  claim if @exercise.pupil_answer is some(pupil) {
+    (result[0] == "The pupil's answer is right.") == is_exact(@exercise.problem, pupil)
+  }
+
+  claim every at, mistake in @blamed() {
+    result[at + 1] == "{at + 1}. {report.title(mistake)}: {mistake.slip.description}"
+  }
+
   (some(pupil), some(verdict)) = (@exercise.pupil_answer, @verdict) else return []
   [report.headline(pupil, verdict)] + report.blame_lines(verdict)
 }
 
 pub fn Lesson.summary(self) -> List<Text> {
+  claim result.size > 0 and result[1..] == @findings()
+  claim result[0] == "{@exercise.problem} = " + @correct.answer().in_decimal()
+
   ["{@exercise.problem} = {@correct.answer()}"] + @findings()
 }
 
 pub fn Lesson.blamed(self) -> List<Mistake> {
+  claim if @verdict is some(:wrong(mistakes)) { result == mistakes } else { result.size == 0 }
+  claim every mistake in result {
+    working.mistaken(@exercise.problem, mistake) is some(replay)
+      and replay.answer() == @exercise.pupil_answer
+  }
+
   if @verdict is some(:wrong(mistakes)) { mistakes } else { [] }
 }
 
 // Shows the correct working, beside that of one of the blamed mistakes if it's given.
 pub fn Lesson.picture(self, replayed: Mistake?) -> Picture {
+  proved require if replayed is some(mistake) { @blamed().has(mistake) }
+  claim result.title == "{@exercise.problem}" and result.findings == @findings()
+  claim result.panels.size == if replayed is none { 1 } else { 2 }
+  claim result.panels[0].role is :correct
+    and result.panels[0].heading == "The correct working"
+    and result.panels[0].paper == narration.narrate(@exercise.problem, @correct)
+
+  // The second panel acts out the slip that its heading names, which gives the pupil's answer.
+  claim if replayed is some(mistake) {
+    working.mistaken(@exercise.problem, mistake) is some(replay)
+      and replay.answer() == @exercise.pupil_answer
+      and result.panels[1].role is :pupil
+      and result.panels[1].heading == "The pupil's, with {mistake.slip.label()}"
+      and result.panels[1].paper == narration.narrate(@exercise.problem, replay, mistake.slip)
+  }
+
+  claim if replayed is none {
+    result.parting is none
+  } else {
+    result.parting is some(parted)
+      and pauses_where_they_part(result.panels[0], result.panels[1], parted)
+  }
+
   problem = @exercise.problem
   title = "{problem}"
   heading = "The correct working"
@@ -65,4 +118,16 @@ pub fn Lesson.picture(self, replayed: Mistake?) -> Picture {
     },
   ]
   Picture { title, panels, parting: Parting { squares, times }, findings: @findings() }
+}
+
+// The panels are played by the parting's times, which pause after the first beat that differs.
+spec fn pauses_where_they_part(correct: Panel, pupil: Panel, parted: Parting) -> Bool {
+  (a, b) = (correct.paper.beats, pupil.paper.beats)
+  correct.starts == parted.times.correct
+    and pupil.starts == parted.times.pupil
+    and any at in 0..min(a.size, b.size) {
+      a[at].strokes != b[at].strokes
+        and (every earlier in 0..at { a[earlier].strokes == b[earlier].strokes })
+        and parted.times.pauses_after(at, correct.paper, pupil.paper)
+    }
 }

@@ -2,6 +2,7 @@ import cli
 import io
 import system
 import ./lesson { Lesson }
+import ./picture { Picture }
 import ./problem
 import ./slips { Mistake }
 
@@ -26,6 +27,14 @@ const bad_input: u8 = 2
 const output_lost: u8 = 3
 
 fn typed_text(words: [Text]) -> Text {
+  claim if succeeds {
+    if words.size == 1 and words[0] == "-" {
+      any io.read_stdin() returned input { result == input.utf8_lossy() }
+    } else {
+      result == words.join(" ")
+    }
+  }
+
   if words is [word] and word == "-" { io.read_stdin().utf8_lossy() } else { words.join(" ") }
 }
 
@@ -34,20 +43,47 @@ fn stop(exit_code: u8, message: Str) -> u8 {
 }
 
 fn show(taught: Lesson, replayed: Mistake?, options: Options) {
+  proved require if replayed is some(mistake) { taught.blamed().has(mistake) }
+  claim if succeeds and options.text { io.printed() == "{taught.summary().join("\n")}\n" }
+  claim if succeeds and not options.text {
+    any io.print_error(said) returned _ { said == taught.summary().join("\n") }
+  }
+
+  claim before Picture.write(drawn, _) { drawn == taught.picture(replayed) }
+
   summary = taught.summary().join("\n")
   if options.text {
     io.with_stdout(add => add("{summary}\n"))
     return
   }
 
-  picture = taught.picture(replayed)
-  io.save_or_print(options.out?.path(), add => picture.write(add))
+  drawn = taught.picture(replayed)
+  io.save_or_print(options.out?.path(), add => drawn.write(add))
 
   // This goes to standard error, so that it can't end up in the picture.
   io.print_error(summary)
 }
 
 fn main() -> u8 {
+  // What's shown is the lesson for what was typed, with the slip that was asked for.
+  claim before show(taught, _, options) {
+    any typed_text(words) returned typed {
+      words == options.words
+        and problem.parse(typed) returns exercise
+        and taught.exercise == exercise
+    }
+  }
+
+  claim before show(taught, replayed, options) {
+    replayed == taught.blamed().get((options.replay else 1) - 1)
+  }
+
+  claim before show(_, _, options) {
+    any cli.read<Options>(_, _, _, _, _) returned given { identical(given, options) }
+  }
+
+  claim if result == 0 { show returned _ or cli.report called }
+
   options = cli.read<Options>("arithmetic") catch e { return cli.report(e) }
   typed = typed_text(options.words) catch e { return stop(bad_input, "{e}") }
   exercise = problem.parse(typed) catch refusal { return stop(bad_input, refusal.message) }

@@ -5,6 +5,12 @@ import ./problem { Answer }
 import ./slips { Mistake }
 
 pub fn headline(pupil: Answer, verdict: Verdict) -> Text {
+  claim if verdict is :right {
+    result == "The pupil's answer is right."
+  } else {
+    result.starts_with("The pupil's answer, " + pupil.in_decimal() + ", is wrong. ")
+  }
+
   match verdict {
     :right => "The pupil's answer is right."
     :wrong([]) => "The pupil's answer, {pupil}, is wrong. No slip in the catalog gives it."
@@ -15,12 +21,21 @@ pub fn headline(pupil: Answer, verdict: Verdict) -> Text {
 
 // Such as "forgets-carries, once, in the tens column of row 2".
 pub fn title(mistake: Mistake) -> Text {
+  claim result.starts_with(mistake.slip.label())
+
   site = mistake.only_at else return mistake.slip.label()
   of_row = if site.row is some(row) { " of row {row + 1}" } else { "" }
   "{mistake.slip.label()}, once, in {number.column_name(site.place)}{of_row}"
 }
 
 pub fn blame_lines(verdict: Verdict) -> List<Text> {
+  claim match verdict {
+    :right => result.size == 0
+    :wrong(blamed) => result.size == blamed.size and every at, mistake in blamed {
+      result[at] == "{at + 1}. {title(mistake)}: {mistake.slip.description}"
+    }
+  }
+
   :wrong(blamed) = verdict else return []
   var lines = List<Text>()
   for at, mistake in blamed {
