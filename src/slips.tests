@@ -1,0 +1,65 @@
+// Holds every slip to its description, as model.tests reads it.
+import ./diagnosis
+import ./helpers { Sample, n }
+import ./model { Question }
+import ./problem as problems { Problem }
+import ./working
+
+fn question_of(problem: Problem) -> Question {
+  numbers = problem.numbers().map(each => "{each}".to_int() else panic("too long for the model"))
+  Question { operation: problem.operation(), numbers }
+}
+
+fn check_slips(problem: Problem) {
+  question = question_of(problem)
+  for mistake in question.mistakes() {
+    answer = working.mistaken(problem, mistake).map(replay => "{replay.answer()}")
+    expect ("{problem}", mistake, answer) == ("{problem}", mistake, question.answer_with(mistake))
+  }
+}
+
+test "each slip gives the answer that its description says" (sample: Sample) {
+  check_slips(sample.problem())
+}
+
+test "so it does on all short numbers made of 0, 1, 6 and 9" {
+  var numbers: List<Text> = [""]
+  for _ in 0..3 {
+    numbers = numbers.flat_map(head => ["0", "1", "6", "9"].map(last => head + last))
+  }
+
+  operation = each(Operation.all)
+  for a in numbers {
+    for b in numbers {
+      check_slips(problems.parse("{a} {operation.sign} {b}").problem catch _ { continue })
+    }
+  }
+}
+
+test "so it does across long runs of zeros" {
+  top = n(each("1000000", "7000003", "7010003", "5001001", "9000100"))
+  bottom = n(each("1", "8", "278", "1008", "90909", "999999"))
+  check_slips(each(Problem.subtract(top, bottom), :multiply(top, bottom), :divide(top, bottom)))
+}
+
+test "the blame is the model's, in the catalog's order" (sample: Sample) {
+  problem = sample.problem()
+  (question, correct) = (question_of(problem), working.correct(problem))
+  answers = question.mistakes().map(mistake => (mistake, question.answer_with(mistake)))
+  for typed in Set.of(answers.filter_map(((_, answer)) => answer) + [question.exact(), "1"]) {
+    fitting = answers.filter(((_, answer)) => answer == typed).map(((mistake, _)) => mistake)
+    listed = fitting.filter(
+      mistake => mistake.only_at is none or not fitting.has(Mistake { slip: mistake.slip })
+    )
+    pupil = problems.parse("{problem} = {typed}").pupil_answer else panic("it has an answer")
+    expect diagnosis.judge(problem, correct, pupil)
+      == if typed == question.exact() { :right } else { :wrong(listed) }
+  }
+}
+
+test "a slip of another operation gives no answer" (sample: Sample, slip: Slip) {
+  problem = sample.problem()
+  if not slip.operations.has(problem.operation()) {
+    expect working.mistaken(problem, Mistake { slip }) is none
+  }
+}
