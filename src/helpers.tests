@@ -1,7 +1,8 @@
 import big
 import ./number { Digit, Number }
 import ./problem { Operation, Problem }
-import ./slips { Mistake, Site }
+import ./slips { Mistake, Site, Slip }
+import ./working { Working }
 
 pub fn n(digits: Str) -> Number { Number.parse(digits) else panic("not a number: {digits}") }
 
@@ -51,4 +52,19 @@ pub fn every_lapse(problem: Problem) -> List<Mistake> {
   }
 
   lapses
+}
+
+// A working, and the mistake that it was made with, if any.
+pub data Attempt { worked: Working, mistake: Mistake? }
+
+// The correct working, and every other one that a mistake in the catalog makes.
+pub fn every_attempt(problem: Problem) -> List<Attempt> {
+  correct = working.correct(problem)
+  var attempts: List<Attempt> = [Attempt { worked: correct, mistake: none }]
+  for mistake in Slip.all.map(slip => Mistake { slip }) + every_lapse(problem) {
+    worked = working.mistaken(problem, mistake) else continue
+    if worked != correct { attempts.push(Attempt { worked, mistake }) }
+  }
+
+  attempts
 }

@@ -55,7 +55,10 @@ fn carried_but_once(amounts: [Int], place: Int) -> Int {
 fn borrowing(top: Int, bottom: Int, columns: Int, slip: Slip?) -> Text? {
   if columns == 0 { return "" }
   (had, taken, rest) = (top % 10, bottom % 10, top / 10)
-  if had >= taken { return (try borrowing(rest, bottom / 10, columns - 1, slip)) + "{had - taken}" }
+  if had >= taken {
+    return (try borrowing(rest, bottom / 10, columns - 1, slip)) + "{had - taken}"
+  }
+
   if had == 0 and slip is some(:zero_minus_n_is_n | :zero_minus_n_is_zero) {
     written = if slip is some(:zero_minus_n_is_n) { taken } else { 0 }
     return (try borrowing(rest, bottom / 10, columns - 1, slip)) + "{written}"
@@ -81,7 +84,9 @@ fn borrowing(top: Int, bottom: Int, columns: Int, slip: Slip?) -> Text? {
   (try borrowing(left, bottom / 10, columns - 1, slip)) + ones
 }
 
-fn trailing_zeros(n: Int) -> Int { if n % 10 == 0 { 1 + trailing_zeros(n / 10) } else { 0 } }
+fn trailing_zeros(n: Int) -> Int {
+  if n % 10 == 0 { 1 + trailing_zeros(n / 10) } else { 0 }
+}
 
 fn subtracted(top: Int, bottom: Int, slip: Slip) -> Int? {
   gaps = per_column(width(top), place => digit(top, place) - digit(bottom, place))
@@ -112,7 +117,11 @@ fn products(top: Int, factor: Int) -> List<Int> {
 
 fn adding_carry_first(top: Int, factor: Int, carry: Int) -> Int {
   total = (top % 10 + carry) * factor
-  if top < 10 { total } else { adding_carry_first(top / 10, factor, total / 10) * 10 + total % 10 }
+  if top < 10 {
+    total
+  } else {
+    adding_carry_first(top / 10, factor, total / 10) * 10 + total % 10
+  }
 }
 
 fn rows(bottom: Int, row: fn(Int) -> Int) -> List<Int> {
@@ -186,7 +195,8 @@ pub fn Question.mistakes(self) -> List<Mistake> {
   (slip, lapse_rows): (Slip, List<Size?>) = match @operation {
     :addition => (:forgets_carries, [none])
     :subtraction => (:forgets_to_reduce, [none])
-    :multiplication => (:forgets_carries, List<Size?>.filled_by(width(@numbers[1]), at => at) + [none])
+    :multiplication =>
+      (:forgets_carries, List<Size?>.filled_by(width(@numbers[1]), at => at) + [none])
     :division => (:forgets_carries, [])
   }
 
