@@ -1,0 +1,124 @@
+// Reads the SVG back, and compares it with the Picture that it was written from.
+import ./helpers { Sample, every_attempt }
+import ./lesson { Lesson }
+import ./problem { Exercise }
+import ./script { Cell, Stroke }
+
+fn Picture.svg(self) -> Text {
+  var bytes = List<u8>()
+  @write(piece => bytes.extend(piece))
+  bytes.into_text() else panic("it isn't UTF-8")
+}
+
+// The whole number that follows a marker, such as `--t:`.
+fn number_after(element: Str, marker: Str) -> Int {
+  rest = element.cut_text(marker).1 else panic("no {marker} in {element}")
+  rest[..rest.skip(0, ascii_set("-0123456789"))].to_int() else panic("no number in {element}")
+}
+
+fn square_at(x: Int, y: Int) -> Cell { Cell { x: x.floor_div(44), y: y.floor_div(44) } }
+
+// What the <text> elements say, without the spaces that wrapping may change.
+fn words_in(markup: Str) -> Text {
+  texts = markup.split_text("<text ").list()[1..].map(rest => rest.cut('>').1 else "")
+  unspaced(texts.map(text => text.cut('<').0).join("").replace("&#39;", "'"))
+}
+
+fn unspaced(text: Str) -> Text { text.replace(" ", "") }
+
+fn check_stroke(element: Str, stroke: Stroke) {
+  span = stroke.span()
+  corner = Cell { x: span.left, y: span.y }
+  match stroke {
+    :write(figure) => {
+      expect element.starts_with("<text class=\"figure {figure.ink.name}")
+      expect words_in(element) == figure.text
+      expect square_at(number_after(element, ` x="`), number_after(element, ` y="`)) == figure.cell
+    }
+    :break_ten(from, to) => {
+      expect element.contains(`class="rod"`)
+      x = number_after(element, "translate(")
+      expect (x.floor_div(44), (x + number_after(element, "--x:")).floor_div(44)) == (to.x, from.x)
+    }
+    :cross_out(_, _) => {
+      expect element.starts_with(`<path class="line cross"`)
+      x = number_after(element, ` d="M`)
+      expect square_at(x, number_after(element, " d=\"M{x} ")) == corner
+    }
+    :box_answer(_) => {
+      (x, y) = (number_after(element, ` x="`), number_after(element, ` y="`))
+      expect square_at(x, y) == corner
+      expect square_at(x + number_after(element, ` width="`), y).x == span.right
+    }
+    :rule_under(_) => expect element.contains("M{span.left * 44} {(span.y + 1) * 44}h")
+    :bracket(_) => expect element.contains(" {(span.y + 1) * 44}q")
+  }
+}
+
+fn check_card(card: Str, panel: Panel, parting: Parting?) {
+  beats = panel.paper.beats
+  (head, some(paper)) = card
+      .cut_text("\n<g transform=\"translate(").1
+      ?.cut_text("\n<g transform=\"translate(")
+    else panic("no paper in {card}")
+  expect card.lines()
+      .count(line => line.contains(`"heading"`) and words_in(line) == unspaced(panel.heading))
+    == 1
+  captions = head.lines().filter(line => line.contains("--t:"))
+  expect captions.map(line => (number_after(line, "--t:"), words_in(line)))
+    == List.filled_by(beats.size, at => (panel.starts[at].ms(), unspaced(beats[at].caption)))
+
+  // Every stroke is drawn once, in order, and is over before the next beat or the pause begins.
+  elements = paper.lines()
+    .filter(line => ["figure", "line", "rod"].any(class => line.contains("class=\"{class}")))
+  expect elements.size == beats.sum(beat => beat.strokes.size)
+  var next = 0
+  for at, beat in beats {
+    var now = panel.starts[at]
+    for stroke in beat.strokes {
+      check_stroke(elements[next], stroke)
+      start = number_after(elements[next], "--t:") * 1ms
+      expect start >= now
+      now = start + timeline.stroke_time(stroke)
+      if parting is some(parted) {
+        expect now <= parted.times.pause_start or start >= parted.times.pause_end
+      }
+
+      next += 1
+    }
+
+    expect now <= (panel.starts.get(at + 1) else now)
+  }
+
+  rings = paper.lines().filter(line => line.contains(`class="disputed"`))
+  expect rings.map(line => (number_after(line, "--t:"), line.count("<rect")))
+    == if parting is some(parted) {
+      [(parted.times.pause_start.ms(), parted.squares.size)]
+    } else {
+      []
+    }
+}
+
+fn check_svg(drawn: Picture) {
+  svg = drawn.svg()
+  (top, some(rest)) = svg.cut_text(`<g class="correct"`) else panic("no card")
+  cards = rest.split_text(`<g class="pupil"`).list()
+  expect cards.size == drawn.panels.size
+  for at, panel in drawn.panels { check_card(cards[at], panel, drawn.parting) }
+
+  expect words_in(top).starts_with(unspaced(drawn.title + drawn.findings.join("")))
+  banners = top.split_text(`<g class="passing"`).filter(group => group.contains(`class="banner"`))
+  expect banners.map(group => (number_after(group, "--t:"), number_after(group, "--d:")))
+    == if drawn.parting is some(parted) { [(parted.times.pause_start.ms(), 5000)] } else { [] }
+}
+
+test "the SVG has each word and stroke of the picture, in its place and at its time" (
+  sample: Sample,
+  choice: u8,
+) {
+  problem = sample.problem()
+  attempts = every_attempt(problem)
+  answer = attempts[choice % attempts.size].worked.answer()
+  taught = Lesson(Exercise { problem, pupil_answer: answer })
+  check_svg(taught.picture(taught.blamed().last()))
+}
