@@ -95,3 +95,14 @@ test "a carry or a borrow that's forgotten just once is placed" {
   expect verdict_on("347 x 26 = 8982") == "forgets-carries, once, in the ones column of row 1"
   expect verdict_on("347 x 26 = 8022") == "forgets-carries, once, in the hundreds column"
 }
+
+test "so it is far to the left, and in a late row" {
+  zeros = "0".repeat(40)
+  expect verdict_on("155{zeros} + 155{zeros} = 200{zeros}") == "forgets-carries"
+  expect verdict_on("478{zeros} + 365{zeros} = 743{zeros}")
+    == "forgets-carries, once, in column 42 from the right"
+  expect verdict_on("642{zeros} - 278{zeros} = 374{zeros}")
+    .ends_with("forgets-to-reduce, once, in column 41 from the right")
+  expect verdict_on("347 x 6{zeros} = 2042{zeros}")
+    == "forgets-carries, once, in the ones column of row 41"
+}

@@ -1,4 +1,4 @@
-import ./helpers { Sample }
+import ./helpers { Sample, every_lapse }
 import ./narration
 import ./problem as problems { Problem }
 import ./script { cell_at }
@@ -53,5 +53,18 @@ test "workings with different answers always part, over something that can be se
     (a, b) = both_papers(sample.problem(), Mistake { slip }) else continue
     at = first_difference(a, b) else panic("{slip.name} never parts")
     expect not disputed(a.beats[at].strokes, b.beats[at].strokes).is_empty()
+  }
+}
+
+test "a lapse parts in the column that it names, over what the next column should get" (
+  sample: Sample,
+) {
+  for lapse in every_lapse(sample.problem()) {
+    (a, b) = both_papers(sample.problem(), lapse) else continue
+    place = lapse.only_at?.place else panic("a lapse has a site")
+    at = first_difference(a, b) else panic("it never parts")
+    expect b.beats[at].focus.any(span => span.left == -place)
+    expect disputed(a.beats[at].strokes, b.beats[at].strokes).any(span => span.left < -place)
+    expect a.beats[..at] == b.beats[..at]
   }
 }
