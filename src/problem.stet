@@ -41,7 +41,18 @@ pub fn Problem.operation(self) -> Operation {
   }
 }
 
+// The claims keep their own account of the numbers' order, so that a slip in `numbers` can't
+// change them too.
+spec fn Problem.operands(self) -> [Number] {
+  match self {
+    :add(addends) => addends
+    :subtract(a, b) | :multiply(a, b) | :divide(a, b) => [a, b]
+  }
+}
+
 pub fn Problem.numbers(self) -> List<Number> {
+  claim result == @operands()
+
   match self {
     :add(addends) => addends
     :subtract(a, b) | :multiply(a, b) | :divide(a, b) => [a, b]
@@ -66,7 +77,7 @@ pub fn Problem.refusal(self) -> Refusal? {
 pub Problem is Shown {
   fn text(self) -> Text {
     claim result
-      == @numbers().map(each => signed_decimal(each.value())).join(" {@operation().sign} ")
+      == @operands().map(each => signed_decimal(each.value())).join(" {@operation().sign} ")
 
     @numbers().map(each => "{each}").join(" {@operation().sign} ")
   }
@@ -107,11 +118,7 @@ spec fn spells(text: [u8], read: Number) -> Bool {
 
 // The problem has the signs and the numbers that were typed, in their order, and no others.
 spec fn states(signs: [Operation], terms: [Text], problem: Problem) -> Bool {
-  numbers: [Number] = match problem {
-    :add(addends) => addends
-    :subtract(a, b) | :multiply(a, b) | :divide(a, b) => [a, b]
-  }
-
+  numbers = problem.operands()
   signs.size > 0
     and (every sign in signs { sign == problem.operation() })
     and terms.size == numbers.size
