@@ -67,13 +67,16 @@ pub fn work(
   for place, amount in amounts {
     invariant written.size == place and (place < amounts.size or carry == 0)
     invariant written == columns.map(column => column.written)
-    invariant carry == (columns.get(place - 1)?.carry else 0)
+
+    // Each column that's done is right, given the carry from the one before.
     invariant if mistake is none and carry_weight == 1 {
       every at, column in columns {
         column.total == amounts[at] + (columns.get(at - 1)?.carry else 0)
           and column.total == column.carry * 10 + column.written
       }
     }
+
+    invariant carry == (columns.get(place - 1)?.carry else 0)
 
     invariant if mistake is some(lapse) and lapse.is_lapse() and carry_weight == 1 {
       if place <= (lapse.place_of(:forgets_carries, row) else place) {

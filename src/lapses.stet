@@ -37,11 +37,11 @@ fn gap(larger: Number, smaller: Number) -> Round? {
   }
 
   digits = (try subtraction.work(larger, smaller)).difference.digits
-  proof if every digit in digits { digit == 0 } { number.zeros_are_worthless(digits, digits.size) }
   zeros = try digits.find_where(digit => digit != 0)
   leading = Number.from_digits(digits[zeros..])
   proof ends_in_zeros(digits, zeros)
-  prove leading.value() % 10 != 0 and difference == leading.value() * 10.power(zeros)
+
+  // A carry that makes this gap is at least its head, so that head fits in an Int too.
   prove every carry: Size, place: Int {
     if carry > 0 and place >= 0 and difference == carry * 10.power(place) {
       leading.value() <= carry
@@ -50,7 +50,6 @@ fn gap(larger: Number, smaller: Number) -> Round? {
     shortest_head(leading.value(), zeros, carry, place)
   }
 
-  proof int_reads_back(leading.value(), 0)
   head = try "{leading}".to_int()
   Round { head, zeros }
 }
@@ -74,13 +73,6 @@ fn lost_carries(line: carrying.Line, row: Size?, shift: Size, lost: Round) -> Li
         and suspect.only_at is some(site)
         and site.row == row
         and site.place < place
-    }
-
-    invariant suspects.all_distinct(suspect => suspect)
-    invariant every at in 0..place {
-      if lost.is_for(line.columns[at].carry * 10.power(shift + at + 1)) {
-        suspects.has(Mistake { slip: :forgets_carries, only_at: Site { row, place: at } })
-      }
     }
 
     prove every round: Round {
@@ -143,7 +135,6 @@ pub fn suspects(correct: Working, pupil: Answer) -> List<Mistake> {
           suspect.is_lapse() and suspect.only_at?.row is some(done) and done < at
         }
 
-        invariant found.all_distinct(suspect => suspect)
         invariant every lapse: Mistake {
           if accounts_for(lapse, correct, pupil)
               and lapse.only_at?.row is some(done)

@@ -52,7 +52,6 @@ pub fn times_digit(
     columns_scale(top.digits, factor, products, products.size)
   }
 
-  prove if slip is not some(:times_zero_is_same) { products == digit_products(top, factor) }
   carry_weight = if slip is some(:adds_carry_first) { factor } else { 1 }
   carrying.work(products, mistake, row, carry_weight)
 }

@@ -264,9 +264,7 @@ proof fn spelling_has_worth(from_left: [Digit]) {
   if from_left.last() is some(last) {
     spec rest = from_left[..from_left.size - 1]
     spelling_has_worth(rest)
-    prove from_left.reversed() == [last] + rest.reversed()
     worth_of_join([last], rest.reversed(), rest.size)
-    prove spelled(from_left) == spelled(rest) + [u8('0' + last)]
   }
 }
 
@@ -276,9 +274,5 @@ proof fn without_commas(text: [u8]) {
 
   spec end = text.find_or_end(',')
   filter_all(text[..end], byte => byte != ',')
-  if end < text.size {
-    without_commas(text[end + 1..])
-    prove text == text[..end] + [','] + text[end + 1..]
-    flat_map_join([text[..end]], text[end + 1..].parts(','), each => each)
-  }
+  if end < text.size { without_commas(text[end + 1..]) }
 }

@@ -223,7 +223,6 @@ pub fn work(top: Number, bottom: Number, mistake: Mistake? = none) -> Working? {
   // Each column of `tops` is replaced by its digit of the answer, from the right.
   width = max(top.width(), bottom.width())
   var tops = List<Int>.filled_by(width, place => top.digit(place)), columns = List<Column>()
-  proof number.same_columns(tops, top.digits, width)
   proof number.blanks_are_worthless(top.digits, width)
   spec row = range_list(0, width).map(place => top.digits.get(place) else 0)
   prove tops == row
@@ -264,7 +263,6 @@ pub fn work(top: Number, bottom: Number, mistake: Mistake? = none) -> Working? {
     columns.push(column)
   }
 
-  prove if mistake is none { tops == columns.map(column => column.written) }
   Working { top, bottom, columns, difference: Number.from_written(tops) }
 }
 

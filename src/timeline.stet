@@ -23,11 +23,7 @@ fn beat_time(beat: Beat) -> Duration {
   claim result > 0ms
 
   var drawing = lead_in + lead_out
-  for stroke in beat.strokes {
-    invariant drawing > 0ms
-
-    drawing += stroke_time(stroke)
-  }
+  for stroke in beat.strokes { drawing += stroke_time(stroke) }
 
   max(drawing, reading_time_per_character * beat.caption.char_count())
 }
@@ -38,11 +34,7 @@ fn play(beats: [Beat], edit now: Duration) -> List<Duration> {
   claim every start in result { old now <= start <= now }
 
   var starts = List<Duration>()
-  for at, beat in beats {
-    invariant starts.size == at
-      and now >= old now
-      and every start in starts { old now <= start <= now }
-
+  for beat in beats {
     starts.push(now)
     now += beat_time(beat)
   }

@@ -50,7 +50,6 @@ proof fn lapse_in_multiplication(
         number.only_one_spelling(right.total.addends[at], wrong.total.addends[at])
       }
 
-      prove right.total.addends == wrong.total.addends
       carrying.loses_its_carry(
         right.total.sum,
         addition.column_sums(right.total.addends),
@@ -69,13 +68,9 @@ proof fn ends_in_zeros(digits: [Int], zeros: Int) {
   claim worth(digits) == worth(digits[zeros..]) * 10.power(zeros)
   claim worth(digits[zeros..]) % 10 != 0
 
-  prove digits == digits[..zeros] + digits[zeros..]
-
   number.zeros_are_worthless(digits[..zeros], zeros)
   number.worth_of_join(digits[..zeros], digits[zeros..], digits.size - zeros)
-  prove digits[zeros..] == [digits[zeros]] + digits[zeros + 1..]
   number.worth_of_join([digits[zeros]], digits[zeros + 1..], digits.size - zeros - 1)
-  number.fits_its_columns(digits[zeros + 1..], digits.size - zeros - 1)
 }
 
 // No way of writing a number as a head and some zeros has more zeros than its Round.
