@@ -98,7 +98,7 @@ pub Answer is Shown {
 }
 
 fn operation_spelled(sign: Char) -> Operation? {
-  Operation.all.first_where(operation => operation.spellings.char_list().has(sign))
+  Operation.all.first_where(operation => operation.spellings.chars.has(sign))
 }
 
 fn signs_in(text: Str) -> List<Operation> {
