@@ -6,11 +6,11 @@
 - **May two different slips be blamed together?** They aren't. With enough slips combined, almost any answer can be made, and the blame would mean little.
 
 ## Rules that must always hold
-1. The working that's shown as correct is exact, however many digits there are, remainder included.
+1. The working that's shown as correct is of the problem that I typed, and is exact in every step, however many digits there are, remainder included.
 2. A slip is blamed only if it gives my pupil's answer, digit for digit.
-3. Every slip in the catalog that gives her answer is listed.
+3. Every slip in the catalog that gives her answer is listed, and only once.
 4. A right answer is never called wrong or blamed on a slip, and a wrong one is never called right.
-5. The digits in the picture are those of the working, and none is written over another.
+5. The digits and captions in the picture are those of the working, and no digit is written over another. The pupil's working is that of the slip which its heading names.
 6. The animation pauses at the first step where the two workings differ, and not before.
 
 ## Other rules that a user would notice
@@ -22,6 +22,9 @@
 - A slip that fits as a habit isn't listed again as a lapse. Otherwise each column where a lapse fits is listed.
 - In a multiplication, a lapse with no row named is in the final addition. A habit in carrying applies to the rows, and not to that addition.
 - A slip that would leave the pupil with nothing to borrow from gives no answer, and so is never blamed.
+- A slip in subtraction goes by the top digit as it stands after any borrows, so a 1 that has lent counts as a 0.
+- In column-by-column, the shorter number's first digit is used again once it runs out. In loses-leftovers and ignores-remainders, the quotient's first digit is found as usual.
+- A replayed lapse is headed by its slip's name alone. Its column is named in the list under the picture.
 - If the answer is right, or no slip fits, only the correct working is drawn, with the verdict under it.
 - After the pause, which lasts 5 seconds, the pupil's working finishes first, and then the correct one.
 - In long division, each product and each subtraction is one step, with no carries or borrows shown.

@@ -39,18 +39,25 @@ Numbers are whole, and may be of any length. Multiplication and division take ti
 Each is tried as a habit, made at every chance. forgets-carries and forgets-to-reduce are also tried as a lapse in a single column.
 
 ## How sure it is
-**Proved, for numbers of any length:**
-- The answer that the correct working reaches is exact. A division's remainder is exact too, and less than the divisor.
-- The pupil's answer is called right if it's exact, and only then.
-- A slip is blamed only if working the problem with it gives the pupil's answer, remainder included.
-- Every habit in the catalog that gives a wrong answer is blamed for it.
-- The step that's chosen for the pause is the first in which the two workings draw different things.
+The proofs cover numbers of any length. They speak of runs that finish, and don't rule out a failed check or running out of memory.
 
-**Only tested:**
-- Reading what's typed, and printing the answer and the findings.
-- That each slip does what its description says. Each has an example that was worked by hand.
-- That every lapse in a single column is found.
-- That the steps, captions and digits in the picture are those of the working, that none is written over another, and that the pause comes at the chosen step.
+| Proved | Where the proof stops, and tests take over |
+|-|-|
+| **Reading.** The numbers that are worked are those that were typed, in their order, and so are the pupil's answer and remainder. A well-formed problem is accepted if it has an answer. | Which characters are signs, the cutting of the line at them, the words for "remainder", and which reason a refusal gives. |
+| **The answer** of the correct working is exact. A division's remainder is exact too, and less than the divisor. | |
+| **Each step** of the correct working is right: a column's total, digit and carry, a borrow's before and after, a row of a multiplication, and a division's part, digit, product and leftover. | Turning those steps into captions and marks on the paper. |
+| **The verdict.** The pupil's answer is called right if it's exact, and only then. | |
+| **The blame.** A slip is blamed only if working the problem with it gives the pupil's answer, remainder included. Every habit that gives her wrong answer is listed. So is every lapse in one column, unless its slip is listed as a habit. Nothing is listed twice. | These go by the program's own replay of a slip. That the replay does what the slip's description says is only tested, as is the order of the list. |
+| **What's printed** is the problem and its exact answer in decimal, then the verdict, then a numbered line for each blamed slip. With `--text`, nothing else goes to standard output. | The signs that are printed, the words that place a lapse in its column, and the rest of the wording. |
+| **What's drawn** is the script of the correct working, and beside it that of the blamed slip which was asked for, under that slip's name. | Making a script from a working, and writing it as SVG to the right file. |
+| **The pause** lasts 5 seconds, and begins as the first step ends in which the two scripts draw different things. They keep in step until then, and neither starts a step during it. | That a step's strokes fit in its time, that the SVG has these times, and which squares are ringed. |
+
+**How the rest is tested,** mostly on generated problems with numbers of up to six digits, and on a few longer ones:
+- Each slip, and the whole list of blame, is compared with a [model](src/model.tests) that shares no code with the written methods. It was written from the same descriptions, and not from real pupils' work.
+- For the correct working and for each mistake, [the finished paper](src/paper.tests) has every digit of the working in its square, with no other digit, and none written over another.
+- [Each caption](src/captions.tests) speaks of the highlighted digits, says what's then written, and has its sums right, apart from the slip that it acts out.
+- [The SVG is read back](src/picture.tests), and has each word and stroke of the script, in its place and at its time.
+- [A script](test/pictures.py) compares the built program's answers with Python's, on up to 100,000 digits.
 
 **Checked on every run:** indexes and overflow, and that a replayed slip parts from the correct working somewhere. A failed check ends the program with code 101.
 
