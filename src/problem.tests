@@ -30,6 +30,11 @@ test "what can't be worked on paper is refused, with the reason" {
   expect parse("3 / 00") fails :division_by_zero
 }
 
+test "a decimal with a comma and three places isn't read as a whole number" {
+  expect parse("0,125 + 0,250") fails :bad_number
+  expect parse("1 : 8 = 0,125") fails :bad_answer
+}
+
 test "an exercise reads back as it's printed" (problem: Problem, quotient: Number) {
   exercise = parse("{problem} = {quotient}") catch e {
     expect match problem {
