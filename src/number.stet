@@ -123,12 +123,15 @@ pub fn Number.is_less(self, other: Number) -> Bool {
   is_less
 }
 
-// Digits such as "1234", or with a comma before each group of three, "1,234".
+// Digits such as "1234", or with a comma before each group of three, "1,234". A number with a comma
+// has some thousands for it to mark.
 pub spec fn is_numeral(text: [u8]) -> Bool {
   groups = text.parts(',')
   (every group in groups {
     group.size > 0 and every byte in group { '0' <= byte <= '9' }
-  }) and every at in 1..groups.size { groups[at].size == 3 and groups[0].size <= 3 }
+  })
+    and (every at in 1..groups.size { groups[at].size == 3 and groups[0].size <= 3 })
+    and (groups.size == 1 or numeral_value(text) >= 1000)
 }
 
 // `value_of_digits` is the library's own account of what decimal digits mean.
