@@ -16,7 +16,7 @@
 ## Other rules that a user would notice
 - Only an addition may have more than two numbers, and a problem can't mix operations.
 - The signs are `+`, then `-` `−` `–`, then `x` `X` `*` `×`, and then `/` `÷` `:`. A remainder follows `r`, `rem` or `remainder`.
-- A comma in a number has to mark thousands, so "3,5" is refused.
+- A comma in a number has to mark thousands, so "3,5" and "0,125" are refused, in a pupil's answer too. "1,250" is always 1250.
 - Subtraction is by decomposition, and multiplication starts with the ones digit and writes placeholder zeros.
 - Slips are listed in the catalog's order, with lapses in a single column last. That isn't an order of likelihood.
 - A slip that fits as a habit isn't listed again as a lapse. Otherwise each column where a lapse fits is listed.

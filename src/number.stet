@@ -140,7 +140,7 @@ pub spec fn numeral_value(text: [u8]) -> Int {
 }
 
 // Reads digits such as "1234" or "1,234". Commas have to mark thousands, so that a decimal comma,
-// as in "3,5", isn't misread.
+// as in "3,5" or "0,125", isn't misread.
 pub fn Number.parse(text: Str) -> Number? {
   claim (result is not none) == is_numeral(text)
   claim if result is some(number) { number.value() == numeral_value(text) }
@@ -163,7 +163,9 @@ pub fn Number.parse(text: Str) -> Number? {
   proof without_commas(text)
   proof spelling_has_worth(digits)
   digits.reverse()
-  Number.from_digits(digits)
+  number = Number.from_digits(digits)
+  if groups.size > 1 and number.is_less(Number { digits: [0, 0, 0, 1] }) { return none }
+  number
 }
 
 pub Number is Shown {

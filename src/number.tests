@@ -5,6 +5,7 @@ test "numbers are read as they're typed" {
   expect reread("007") == "7"
   expect reread("000") == "0"
   expect reread("1,234,500") == "1234500"
+  expect reread(each("1,000", "01,000")) == "1000"
   expect reread("98765432109876543210987654321") == "98765432109876543210987654321"
 }
 
