@@ -34,6 +34,18 @@ test "workings part at the slip itself, and not before or after" {
   expect at_parting("75 / 3", :loses_leftovers).ends_with("forgotten. Bring down the 5 to make 5.")
 }
 
+test "they part at a slip that happens to write the right digit" {
+  expect at_parting("105 x 26", :column_by_column)
+    == "0 × 6 = 0, and 3 carried makes 3. Write 3. | 0 × 2 = 0, and 3 carried makes 3. Write 3."
+  expect at_parting("12 x 33", :column_by_column) == "1 × 3 = 3. Write 3. | 1 × 3 = 3. Write 3."
+}
+
+test "they're at the same step when they part" {
+  expect at_parting("340 x 20", :times_zero_is_same) == "340 × 0 = 0. | 340 × 0 = 340."
+  expect at_parting("125 / 25", :stops_early)
+    == "25 doesn't go into 12. Write nothing, and move on. | 25 doesn't go into 12. Write 0."
+}
+
 test "a missing carry's square is the one in dispute" {
   (a, b) = both_papers(problems.parse("58 + 67").problem, Mistake { slip: :forgets_carries })
     else panic("no slip")
