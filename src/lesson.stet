@@ -126,8 +126,8 @@ spec fn pauses_where_they_part(correct: Panel, pupil: Panel, parted: Parting) ->
   correct.starts == parted.times.correct
     and pupil.starts == parted.times.pupil
     and any at in 0..min(a.size, b.size) {
-      a[at].strokes != b[at].strokes
-        and (every earlier in 0..at { a[earlier].strokes == b[earlier].strokes })
+      a[at] != b[at]
+        and (every earlier in 0..at { a[earlier] == b[earlier] })
         and parted.times.pauses_after(at, correct.paper, pupil.paper)
     }
 }

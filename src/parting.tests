@@ -64,6 +64,7 @@ test "workings with different answers always part, over something that can be se
   for slip in Slip.all {
     (a, b) = both_papers(sample.problem(), Mistake { slip }) else continue
     at = first_difference(a, b) else panic("{slip.name} never parts")
+    expect a.beats[..at] == b.beats[..at]
     expect not disputed(a.beats[at].strokes, b.beats[at].strokes).is_empty()
   }
 }
