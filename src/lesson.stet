@@ -107,7 +107,7 @@ pub fn Lesson.picture(self, replayed: Mistake?) -> Picture {
   replay = narration.narrate(problem, mistaken, mistake.slip)
   at = parting.first_difference(paper, replay) else panic("different answers are drawn differently")
   times = timeline.side_by_side(paper, replay, at)
-  squares = parting.disputed(paper.beats[at].strokes, replay.beats[at].strokes)
+  squares = parting.disputed(paper.beats[at], replay.beats[at])
   panels: List<Panel> = [
     Panel { role: :correct, heading, paper, starts: times.correct },
     Panel {

@@ -49,13 +49,19 @@ test "they're at the same step when they part" {
 test "a missing carry's square is the one in dispute" {
   (a, b) = both_papers(problems.parse("58 + 67").problem, Mistake { slip: :forgets_carries })
     else panic("no slip")
-  expect disputed(a.beats[1].strokes, b.beats[1].strokes) == [cell_at(1, -1).span()]
+  expect disputed(a.beats[1], b.beats[1]) == [cell_at(1, -1).span()]
+}
+
+test "if they write the same from different digits, those digits are in dispute" {
+  (a, b) = both_papers(problems.parse("105 x 26").problem, Mistake { slip: :column_by_column })
+    else panic("no slip")
+  expect disputed(a.beats[2], b.beats[2]) == [cell_at(0, 1).span(), cell_at(1, 1).span()]
 }
 
 test "a disputed borrow is pointed out by its new digit alone" {
   (a, b) = both_papers(problems.parse("52 - 38").problem, Mistake { slip: :forgets_to_reduce })
     else panic("no slip")
-  expect disputed(a.beats[1].strokes, b.beats[1].strokes) == [cell_at(1, -1).span()]
+  expect disputed(a.beats[1], b.beats[1]) == [cell_at(1, -1).span()]
 }
 
 test "workings with different answers always part, over something that can be seen" (
@@ -65,7 +71,7 @@ test "workings with different answers always part, over something that can be se
     (a, b) = both_papers(sample.problem(), Mistake { slip }) else continue
     at = first_difference(a, b) else panic("{slip.name} never parts")
     expect a.beats[..at] == b.beats[..at]
-    expect not disputed(a.beats[at].strokes, b.beats[at].strokes).is_empty()
+    expect not disputed(a.beats[at], b.beats[at]).is_empty()
   }
 }
 
@@ -77,7 +83,7 @@ test "a lapse parts in the column that it names, over what the next column shoul
     place = lapse.only_at?.place else panic("a lapse has a site")
     at = first_difference(a, b) else panic("it never parts")
     expect b.beats[at].focus.any(span => span.left == -place)
-    expect disputed(a.beats[at].strokes, b.beats[at].strokes).any(span => span.left < -place)
+    expect disputed(a.beats[at], b.beats[at]).any(span => span.left < -place)
     expect a.beats[..at] == b.beats[..at]
   }
 }

@@ -93,9 +93,11 @@ pub fn narrate(working: Working, slip: Slip?) -> Script {
   first = working.steps.find_where(step => step.is_written) else panic("a quotient has a digit")
   last = working.steps.size - 1
 
-  // Of the steps before the quotient begins, only the last is worth showing.
+  // Of the steps before the quotient is due to begin, only the last is worth showing. A pupil who
+  // stops before then still starts where the correct working does.
+  due = working.steps.find_where(step => step.digit > 0) else working.dividend.width() - 1
   var y = 0
-  for x in max(first - 1, 0)..=last {
+  for x in max(due - 1, 0)..=last {
     step = working.steps[x]
     if x > first {
       before = working.steps[x - 1].left

@@ -43,6 +43,13 @@ fn product_in_words(working: Working, pair: Pair, carried: Int, total: Int, slip
   "{a} × {b} = {total - carried}, and {carried} carried makes {total}."
 }
 
+// Several columns are multiplied by 0 all at once, even by a pupil who thinks that changes nothing.
+fn is_one_step(line: carrying.Line, factor: Int, slip: Slip?) -> Bool {
+  is_by_zero = line.columns.all(column => column.total == 0)
+    or (factor == 0 and slip is some(:times_zero_is_same))
+  is_by_zero and line.columns.size > 1
+}
+
 fn work_row(
   edit paper: Script,
   edit carries: Carries,
@@ -52,15 +59,16 @@ fn work_row(
   slip: Slip?,
 ) {
   row = working.rows[at]
-  var pencil = Pencil { y, next_place: row.shift }
-  if row.line.columns.all(column => column.total == 0) {
-    caption = "{working.top} × {working.bottom.digits[at]} = 0."
+  factor = working.bottom.digits[at]
+  if is_one_step(row.line, factor, slip) {
+    caption = "{working.top} × {factor} = {row.line.number}."
     focus = [script.span_of(working.top, cell_at(0, 0)), cell_at(at, 1).span()]
-    paper.add(Beat { caption, focus, strokes: pencil.write(0) })
+    strokes = script.write_number(row.line.number, cell_at(row.shift, y), :pencil)
+    paper.add(Beat { caption, focus, strokes })
     return
   }
 
-  var carried = 0
+  var pencil = Pencil { y, next_place: row.shift }, carried = 0
   for place, column in row.line.columns {
     pair = multiplication.pair_at(working.top, working.bottom, at, place, slip)
     var focus: List<Span> = [cell_at(pair.top, 0).span(), cell_at(pair.bottom, 1).span()]
