@@ -96,6 +96,11 @@ test "a carry or a borrow that's forgotten just once is placed" {
   expect verdict_on("347 x 26 = 8022") == "forgets-carries, once, in the hundreds column"
 }
 
+test "a lapse in a later row isn't placed among that row's placeholder zeros" {
+  // The second row should be 6940, and she wrote 6840, after a 4 in the tens column.
+  expect verdict_on("347 x 25 = 8575") == "forgets-carries, once, in the tens column of row 2"
+}
+
 test "so it is far to the left, and in a late row" {
   zeros = "0".repeat(40)
   expect verdict_on("155{zeros} + 155{zeros} = 200{zeros}") == "forgets-carries"
