@@ -1,6 +1,8 @@
 import ./helpers { Sample, every_lapse }
 import ./narration
+import ./number
 import ./problem as problems { Problem }
+import ./report
 import ./script { cell_at }
 import ./slips { Mistake, Site, Slip }
 import ./working
@@ -85,5 +87,15 @@ test "a lapse parts in the column that it names, over what the next column shoul
     expect b.beats[at].focus.any(span => span.left == -place)
     expect disputed(a.beats[at], b.beats[at]).any(span => span.left < -place)
     expect a.beats[..at] == b.beats[..at]
+  }
+}
+
+test "the words for a lapse name the column that the pupil is writing in" (sample: Sample) {
+  for lapse in every_lapse(sample.problem()) {
+    (a, b) = both_papers(sample.problem(), lapse) else continue
+    at = first_difference(a, b) else panic("it never parts")
+    [:write(figure)] = b.beats[at].strokes.filter(stroke => stroke is :write(_))[..]
+      else panic("she writes one figure, and no carry or reduced digit")
+    expect report.title(lapse).contains(", in {number.column_name(-figure.cell.x)}")
   }
 }
