@@ -67,7 +67,7 @@ test "slips in multiplication" {
   expect verdict_on("524 x 34 = 1576") == "column-by-column"
   expect verdict_on("47 x 26 = 1122").split_text("; ").list() == [
     "adds-rows-without-carries",
-    "forgets-carries, once, in the ones column of row 2",
+    "forgets-carries, once, in the tens column of row 2",
     "forgets-carries, once, in the tens column",
   ]
 }
@@ -109,5 +109,5 @@ test "so it is far to the left, and in a late row" {
   expect verdict_on("642{zeros} - 278{zeros} = 374{zeros}")
     .ends_with("forgets-to-reduce, once, in column 41 from the right")
   expect verdict_on("347 x 6{zeros} = 2042{zeros}")
-    == "forgets-carries, once, in the ones column of row 41"
+    == "forgets-carries, once, in column 41 from the right of row 41"
 }

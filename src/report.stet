@@ -19,13 +19,15 @@ pub fn headline(pupil: Answer, verdict: Verdict) -> Text {
   }
 }
 
-// Such as "forgets-carries, once, in the tens column of row 2".
+// Such as "forgets-carries, once, in the tens column of row 2". The column is the paper's, so it
+// counts a row's placeholder zeros.
 pub fn title(mistake: Mistake) -> Text {
   claim result.starts_with(mistake.slip.label())
 
   site = mistake.only_at else return mistake.slip.label()
   of_row = if site.row is some(row) { " of row {row + 1}" } else { "" }
-  "{mistake.slip.label()}, once, in {number.column_name(site.place)}{of_row}"
+  column = number.column_name(site.place + (site.row else 0))
+  "{mistake.slip.label()}, once, in {column}{of_row}"
 }
 
 pub fn blame_lines(verdict: Verdict) -> List<Text> {

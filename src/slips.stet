@@ -37,7 +37,7 @@ pub table Slip              | operations: [Operation]         | description: Str
 pub fn Slip.label(self) -> Text { @name.replace("_", "-") }
 
 // A column of the working. `row` is a row of a multiplication, or none for the line that has the
-// answer.
+// answer. In a row, `place` starts after the placeholder zeros.
 pub data Site { row: Size? = none, place: Size }
 
 // A slip that's made at every chance, or else only in one column.
