@@ -82,6 +82,12 @@ test "every slip that fits is listed, and any of them can be replayed" with scen
   })
 }
 
+test "a replayed lapse's heading says which lapse it is" with scenarios {
+  with_tool(() => {
+    expect run_command("478 + 365 = 833").stdout.contains("with forgets-carries, once, in")
+  })
+}
+
 test "with no slip to blame, only the correct working is drawn" with scenarios {
   with_tool(() => {
     drawn = run_command(each("503 - 278", "503 - 278 = 225", "503 - 278 = 7")).stdout
