@@ -74,12 +74,13 @@ pub fn Lesson.picture(self, replayed: Mistake?) -> Picture {
     and result.panels[0].heading == "The correct working"
     and result.panels[0].paper == narration.narrate(@exercise.problem, @correct)
 
-  // The second panel acts out the slip that its heading names, which gives the pupil's answer.
+  // The second panel acts out a mistake that gives the pupil's answer, and is headed as it's
+  // listed.
   claim if replayed is some(mistake) {
     working.mistaken(@exercise.problem, mistake) is some(replay)
       and replay.answer() == @exercise.pupil_answer
       and result.panels[1].role is :pupil
-      and result.panels[1].heading == "The pupil's, with {mistake.slip.label()}"
+      and result.panels[1].heading == "The pupil's, with {report.title(mistake)}"
       and result.panels[1].paper == narration.narrate(@exercise.problem, replay, mistake.slip)
   }
 
