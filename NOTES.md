@@ -25,7 +25,6 @@
 - A slip that would leave the pupil with nothing to borrow from gives no answer, and so is never blamed.
 - A slip in subtraction goes by the top digit as it stands after any borrows, so a 1 that has lent counts as a 0.
 - In column-by-column, the shorter number's first digit is used again once it runs out. In loses-leftovers and ignores-remainders, the quotient's first digit is found as usual.
-- A replayed lapse is headed by its slip's name alone. Its column is named in the list under the picture.
 - If the answer is right, or no slip fits, only the correct working is drawn, with the verdict under it.
 - Two steps differ if they use different digits, even if they write the same. Then the digits that they use are ringed.
 - After the pause, which lasts 5 seconds, the pupil's working finishes first, and then the correct one.

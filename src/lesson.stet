@@ -113,7 +113,7 @@ pub fn Lesson.picture(self, replayed: Mistake?) -> Picture {
     Panel { role: :correct, heading, paper, starts: times.correct },
     Panel {
       role: :pupil,
-      heading: "The pupil's, with {mistake.slip.label()}",
+      heading: "The pupil's, with {report.title(mistake)}",
       paper: replay,
       starts: times.pupil,
     },

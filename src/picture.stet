@@ -26,13 +26,13 @@ const style: Html = embed "style.html"
 
 const margin = 24
 const padding = 16
-const heading_height = 36
 const toolbar_height = 46
 const fewest_columns = 12
 
 // The viewer chooses the font, so a character's width is a generous guess.
 table Font | line_height: Int | character_width: Int {
   title    | 38               | 20
+  heading  | 23               | 10
   words    | 23               | 9
 }
 
@@ -45,22 +45,29 @@ fn Font.draw(self, lines: [Text], x: Int, top: Int) -> List<Html> {
 }
 
 // Every card has the same shape, so that the same square is in the same place on each.
-data Card { bounds: Bounds, columns: Int, paper_top: Int }
+data Card { bounds: Bounds, columns: Int, tab_height: Int, paper_top: Int }
 
 fn Card.new(panels: [Panel]) -> Card {
   var bounds = Bounds {}
   for panel in panels { bounds = bounds.around(drawing.bounds_of(panel.paper)) }
   columns = max(bounds.columns() + 2, fewest_columns)
 
-  var caption_lines = 0
+  text_width = columns * square - 2 * padding
+  var heading_lines = 0, caption_lines = 0
   for panel in panels {
+    heading_lines = max(heading_lines, Font.heading.wrap(panel.heading, text_width).size)
     for beat in panel.paper.beats {
-      lines = Font.words.wrap(beat.caption, columns * square - 2 * padding)
-      caption_lines = max(caption_lines, lines.size)
+      caption_lines = max(caption_lines, Font.words.wrap(beat.caption, text_width).size)
     }
   }
 
-  Card { bounds, columns, paper_top: heading_height + caption_lines * Font.words.line_height + 24 }
+  tab_height = heading_lines * Font.heading.line_height + 13
+  Card {
+    bounds,
+    columns,
+    tab_height,
+    paper_top: tab_height + caption_lines * Font.words.line_height + 24,
+  }
 }
 
 fn Card.width(self) -> Int { @columns * square }
@@ -69,16 +76,17 @@ fn Card.height(self) -> Int { @paper_top + @paper_height() }
 
 // The page is written a piece at a time, since a long working makes a very large one.
 fn Card.write(self, panel: Panel, parting: Parting?, x: Int, y: Int, put: fn(Html) fails io.Error) {
+  heading = Font.heading.wrap(panel.heading, @width() - 2 * padding)
   put("""
     <g class="{panel.role.name}" transform="translate({x} {y})">
     <rect class="card" width="{@width()}" height="{@height()}"/>
-    <rect class="tab" width="{@width()}" height="{heading_height}"/>
-    <text class="heading" x="{padding}" y="24">{panel.heading}</text>
+    <rect class="tab" width="{@width()}" height="{@tab_height}"/>
+    {Font.heading.draw(heading, padding, 7)}
     <g transform="translate(0 {@paper_top})"><rect fill="url(#grid)" width="{@width()}" height="{@paper_height()}"/></g>
     """)
   for at, beat in panel.paper.beats {
     lines = Font.words.wrap(beat.caption, @width() - 2 * padding)
-    caption = Font.words.draw(lines, padding, heading_height + 12)
+    caption = Font.words.draw(lines, padding, @tab_height + 12)
     put(drawing.timed(caption, panel.starts[at], panel.starts.get(at + 1)))
   }
 
