@@ -76,6 +76,15 @@ test "numbers that are lined up on the left are drawn so" {
     """
 }
 
+test "so is a 0 among them" {
+  expect acted("345 + 12 + 0", :lines_up_left).page().join("\n") == """
+        3  4  5
+        1  2
+     +  0
+        4  6  5
+    """
+}
+
 test "a borrow across a zero breaks a hundred, and then a ten" {
   paper = acted("503 - 78")
   expect paper.captions()[1..] == [
