@@ -42,8 +42,7 @@ fn Page.spell(edit self, x: Int, y: Int, digits: Str) {
 fn Page.set_out(edit self, typed: [Number], slip: Slip?) {
   widest = typed.map(each => each.width()).max() else panic("a problem has numbers")
   for y, each in typed {
-    is_moved = slip is some(:lines_up_left) and not each.is_zero()
-    @spell(if is_moved { each.width() - widest } else { 0 }, y, "{each}")
+    @spell(if slip is some(:lines_up_left) { each.width() - widest } else { 0 }, y, "{each}")
   }
 }
 
