@@ -11,8 +11,8 @@ import ./working { Working }
 // `slip` is the one that the working was made with, if any.
 pub fn narrate(problem: Problem, worked: Working, slip: Slip? = none) -> Script {
   match worked {
-    :addition(added) => adding.narrate(problem.numbers(), added)
-    :subtraction(subtracted) => subtracting.narrate(problem.numbers(), subtracted)
+    :addition(added) => adding.narrate(problem.numbers(), added, slip)
+    :subtraction(subtracted) => subtracting.narrate(problem.numbers(), subtracted, slip)
     :multiplication(multiplied) => multiplying.narrate(multiplied, slip)
     :division(divided) => dividing.narrate(divided, slip)
   }

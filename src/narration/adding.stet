@@ -4,6 +4,7 @@ import ../carrying
 import ../number { Number }
 import ../problem { Answer }
 import ../script { Beat, Script, Span, cell_at }
+import ../slips { Slip }
 import ./columns { Pencil, Placed }
 
 // A longer column isn't read out term by term.
@@ -40,8 +41,8 @@ pub fn add_up(edit paper: Script, addends: [Placed], sum: carrying.Line) {
   paper.conclude(Answer { number: sum.number }, pencil.span_of(sum.number))
 }
 
-pub fn narrate(typed: [Number], working: addition.Working) -> Script {
-  addends = columns.stack(typed, working.addends)
+pub fn narrate(typed: [Number], working: addition.Working, slip: Slip?) -> Script {
+  addends = columns.stack(typed, slip)
   var paper = Script { beats: [columns.set_out(addends, :addition)] }
   add_up(edit paper, addends, working.sum)
   paper

@@ -3,6 +3,7 @@ import ../carrying
 import ../number { Number }
 import ../problem { Operation }
 import ../script { Beat, Cell, Figure, Span, Stroke, cell_at, write }
+import ../slips { Slip }
 
 // A number on the paper. `indent` is how many columns to the left of the ones it ends, which is 0
 // unless the pupil lined it up wrongly.
@@ -11,13 +12,13 @@ pub data Placed { number: Number, y: Int, indent: Size = 0 }
 // The digit that's written in this column, if any.
 pub fn Placed.digit(self, place: Size) -> Int? { @number.digits.get(place - @indent) }
 
-// Stacks the numbers that were typed. Each is indented as far as it takes to stand for the one that
-// was worked.
-pub fn stack(typed: [Number], worked: [Number]) -> List<Placed> {
+// Stacks the numbers that were typed, lined up on the right unless the slip is not to.
+pub fn stack(typed: [Number], slip: Slip?) -> List<Placed> {
+  widest = typed.map(each => each.width()).max() else panic("a problem has numbers")
   List.filled_by(typed.size, y => Placed {
     number: typed[y],
     y,
-    indent: worked[y].width() - typed[y].width(),
+    indent: if slip is some(:lines_up_left) { widest - typed[y].width() } else { 0 },
   })
 }
 

@@ -87,7 +87,7 @@ pub fn narrate(working: Working, slip: Slip?) -> Script {
   factors = [working.top, working.bottom]
   width = working.top.width() + working.bottom.width()
   var paper = Script {
-    beats: [columns.set_out(columns.stack(factors, factors), :multiplication, width)],
+    beats: [columns.set_out(columns.stack(factors, slip), :multiplication, width)],
   }
 
   // If there will be rows to add, a line is left above them for the carries. That goes by the

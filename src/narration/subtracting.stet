@@ -2,6 +2,7 @@
 import ../number { Number }
 import ../problem { Answer }
 import ../script { Beat, Cell, Script, Stroke, cell_at, write }
+import ../slips { Slip }
 import ../subtraction { Borrow, Change, Column }
 import ./columns { Pencil }
 
@@ -54,8 +55,8 @@ fn difference_in_words(column: Column) -> Text {
   }
 }
 
-pub fn narrate(typed: [Number], working: subtraction.Working) -> Script {
-  numbers = columns.stack(typed, [working.top, working.bottom])
+pub fn narrate(typed: [Number], working: subtraction.Working, slip: Slip?) -> Script {
+  numbers = columns.stack(typed, slip)
   var paper = Script { beats: [columns.set_out(numbers, :subtraction)] }
   var top = TopRow { rewrites: List.filled(working.columns.size, 0) }, pencil = Pencil { y: 2 }
   for place, column in working.columns {
