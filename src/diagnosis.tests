@@ -96,11 +96,6 @@ test "a carry or a borrow that's forgotten just once is placed" {
   expect verdict_on("347 x 26 = 8022") == "forgets-carries, once, in the hundreds column"
 }
 
-test "a lapse in a later row isn't placed among that row's placeholder zeros" {
-  // The second row should be 6940, and she wrote 6840, after a 4 in the tens column.
-  expect verdict_on("347 x 25 = 8575") == "forgets-carries, once, in the tens column of row 2"
-}
-
 test "so it is far to the left, and in a late row" {
   zeros = "0".repeat(40)
   expect verdict_on("155{zeros} + 155{zeros} = 200{zeros}") == "forgets-carries"
@@ -110,4 +105,15 @@ test "so it is far to the left, and in a late row" {
     .ends_with("forgets-to-reduce, once, in column 41 from the right")
   expect verdict_on("347 x 6{zeros} = 2042{zeros}")
     == "forgets-carries, once, in column 41 from the right of row 41"
+}
+
+test "a lapse in a later row isn't placed among that row's placeholder zeros" {
+  // The second row should be 6940, and she wrote 6840, after a 4 in the tens column.
+  expect verdict_on("347 x 25 = 8575") == "forgets-carries, once, in the tens column of row 2"
+}
+
+test "a lapse is listed beside its habit if they're different workings" {
+  // She either wrote 2840 for the second row, or had both rows right and added them wrongly.
+  expect verdict_on("42 x 74 = 3008")
+    == "forgets-carries; forgets-carries, once, in the tens column"
 }
