@@ -26,13 +26,13 @@ pub fn judge(problem: Problem, correct: Working, pupil: Answer) -> Verdict {
     }
   }
 
-  // A lapse that fits is listed, unless its slip is already listed as a habit.
+  // A lapse that fits is listed, unless its very working is already listed, as that of a habit.
   claim if result is :wrong(blamed) {
     every lapse: Mistake {
       if lapse.is_lapse()
           and working.mistaken(problem, lapse) returns some(replay)
           and replay.answer() == pupil {
-        blamed.has(lapse) != blamed.has(Mistake { slip: lapse.slip })
+        blamed.has(lapse) == (working.mistaken(problem, Mistake { slip: lapse.slip }) != replay)
       }
     }
   }

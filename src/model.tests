@@ -224,3 +224,21 @@ pub fn Question.answer_with(self, mistake: Mistake) -> Text? {
     (:division, slip, _) => with_remainder(divided(a, b, slip))
   }
 }
+
+// Whether the pupil gets as far as this column before she has any carry or borrow to forget. A
+// habit in multiplying has no chance in the final addition.
+pub fn Question.is_first_chance(self, site: Site) -> Bool {
+  (a, b) = (@numbers[0], @numbers[1])
+  earlier = match @operation {
+    :addition => copy column_sums(@numbers).first_items(site.place)
+    :multiplication => {
+      row = site.row else return false
+      per_column(row, at => digit(b, at))
+          .flat_map(factor => products(a % ten(width(a) - 1), factor))
+        + products(a, digit(b, row)).first_items(site.place)
+    }
+    else => per_column(site.place, place => digit(a, place) - digit(b, place))
+  }
+
+  earlier.all(amount => 0 <= amount <= 9)
+}

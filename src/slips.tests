@@ -48,9 +48,13 @@ test "the blame is the model's, in the catalog's order" (sample: Sample) {
   answers = question.mistakes().map(mistake => (mistake, question.answer_with(mistake)))
   for typed in Set.of(answers.filter_map(((_, answer)) => answer) + [question.exact(), "1"]) {
     fitting = answers.filter(((_, answer)) => answer == typed).map(((mistake, _)) => mistake)
-    listed = fitting.filter(
-      mistake => mistake.only_at is none or not fitting.has(Mistake { slip: mistake.slip })
-    )
+
+    // A habit that fits, and has its first chance where a lapse fits, is that lapse's own working.
+    listed = fitting.filter(mistake => {
+      site = mistake.only_at else return true
+      not (fitting.has(Mistake { slip: mistake.slip }) and question.is_first_chance(site))
+    })
+
     pupil = problems.parse("{problem} = {typed}").pupil_answer else panic("it has an answer")
     expect diagnosis.judge(problem, correct, pupil)
       == if typed == question.exact() { :right } else { :wrong(listed) }
