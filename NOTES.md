@@ -19,7 +19,7 @@
 - A comma in a number has to mark thousands, so "3,5" and "0,125" are refused, in a pupil's answer too. "1,250" is always 1250.
 - Subtraction is by decomposition, and multiplication starts with the ones digit and writes placeholder zeros.
 - Slips are listed in the catalog's order, with lapses in a single column last. That isn't an order of likelihood.
-- A slip that fits as a habit isn't listed again as a lapse. Otherwise each column where a lapse fits is listed.
+- Each column where a lapse fits is listed, unless its slip as a habit makes the very same working. Then only the habit is.
 - A lapse is placed in the column where the pupil was writing: the one that should have carried, or that borrowed. A row's placeholder zeros count as columns.
 - In a multiplication, a lapse with no row named is in the final addition. A habit in carrying applies to the rows, and not to that addition.
 - A slip that would leave the pupil with nothing to borrow from gives no answer, and so is never blamed.

@@ -47,7 +47,7 @@ The proofs cover numbers of any length. They speak of runs that finish, and don'
 | **The answer** of the correct working is exact. A division's remainder is exact too, and less than the divisor. | |
 | **Each step** of the correct working is right: a column's total, digit and carry, a borrow's before and after, a row of a multiplication, and a division's part, digit, product and leftover. | Turning those steps into captions and marks on the paper. |
 | **The verdict.** The pupil's answer is called right if it's exact, and only then. | |
-| **The blame.** A slip is blamed only if working the problem with it gives the pupil's answer, remainder included. Every habit that gives her wrong answer is listed. So is every lapse in one column, unless its slip is listed as a habit. Nothing is listed twice. | These go by the program's own replay of a slip. That the replay does what the slip's description says is only tested, as is the order of the list. |
+| **The blame.** A slip is blamed only if working the problem with it gives the pupil's answer, remainder included. Every habit that gives her wrong answer is listed. So is every lapse in one column, unless its slip as a habit makes the very same working. Nothing is listed twice. | These go by the program's own replay of a slip. That the replay does what the slip's description says is only tested, as is the order of the list. |
 | **What's printed** is the problem and its exact answer in decimal, then the verdict, then a numbered line for each blamed slip. With `--text`, nothing else goes to standard output. | The signs that are printed, the words that place a lapse in its column, and the rest of the wording. |
 | **What's drawn** is the script of the correct working, and beside it that of the blamed slip which was asked for, headed as it is in the list. | Making a script from a working, and writing it as SVG to the right file. |
 | **The pause** lasts 5 seconds, and begins as the first step ends in which the two scripts say, highlight or draw different things. They keep in step until then, and neither starts a step during it. | That a step's strokes fit in its time, that the SVG has these times, and which squares are ringed. |

@@ -11,6 +11,12 @@ fn reproduces(problem: Problem, mistake: Mistake, answer: Answer) -> Bool {
   working.mistaken(problem, mistake) is some(replay) and replay.answer() == answer
 }
 
+// A habit that has only one chance makes the same working as a lapse there.
+fn is_listed_as_habit(problem: Problem, lapse: Mistake, habits: [Mistake]) -> Bool {
+  habit = Mistake { slip: lapse.slip }
+  habits.has(habit) and working.mistaken(problem, habit) == working.mistaken(problem, lapse)
+}
+
 pub fn judge(problem: Problem, correct: Working, pupil: Answer) -> Verdict {
   proved require is_exact(problem, correct.answer()) and correct.is_right(problem)
   claim (result is :right) == is_exact(problem, pupil)
@@ -47,9 +53,8 @@ pub fn judge(problem: Problem, correct: Working, pupil: Answer) -> Verdict {
 
   habits = Slip.all.map(slip => Mistake { slip }).filter(habit => reproduces(problem, habit, pupil))
 
-  // A slip that's already blamed as a habit isn't listed again for one column.
   one_offs = lapses.suspects(correct, pupil).filter(
-    lapse => not habits.has(Mistake { slip: lapse.slip }) and reproduces(problem, lapse, pupil)
+    lapse => reproduces(problem, lapse, pupil) and not is_listed_as_habit(problem, lapse, habits)
   )
   prove every lapse: Mistake {
     if lapse.is_lapse()
