@@ -1,11 +1,13 @@
 #!/usr/bin/env python3
 """Checks that the time to judge an answer doesn't depend much on how many slips fit it."""
 import os
+import random
 import subprocess
 import sys
 
 if hasattr(sys, "set_int_max_str_digits"):
     sys.set_int_max_str_digits(0)
+rng = random.Random(1)
 
 
 def judge(line):
@@ -25,6 +27,18 @@ def check(problem, answer):
     assert seconds <= 3 * usual + 1, f"{listed} slips took {seconds:.1f} s, and none {usual:.1f} s"
     return listed
 
+
+def number(width):
+    return rng.randrange(10 ** (width - 1), 10**width)
+
+
+# A lapse puts an answer out by one carry or borrow, in any operation that has them.
+for _ in range(3):
+    a, b = number(1000), number(1000)
+    assert check(f"{a} x {b}", a * b - rng.randint(1, 4) * 10 ** rng.randint(800, 1200)) > 50
+    a, b, slip = number(100_000), number(99_000), 10 ** rng.randint(1, 99_000)
+    check(f"{a} + {b}", a + b - slip)
+    check(f"{a} - {b}", a - b + slip)
 
 # Each row but the first carries an 8 into the same column.
 nines = 10**1000 - 1
