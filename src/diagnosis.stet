@@ -11,6 +11,15 @@ fn reproduces(problem: Problem, mistake: Mistake, answer: Answer) -> Bool {
   working.mistaken(problem, mistake) is some(replay) and replay.answer() == answer
 }
 
+// A long multiplication may have a suspect in every row, which is too many to replay.
+fn suspect_fits(problem: Problem, suspect: Mistake, pupil: Answer) -> Bool {
+  if suspect.slip is :forgets_carries {
+    pupil.remainder.is_zero()
+  } else {
+    reproduces(problem, suspect, pupil)
+  }
+}
+
 // A habit that has only one chance makes the same working as a lapse there.
 fn is_listed_as_habit(problem: Problem, lapse: Mistake, habits: [Mistake]) -> Bool {
   habit = Mistake { slip: lapse.slip }
@@ -22,7 +31,9 @@ pub fn judge(problem: Problem, correct: Working, pupil: Answer) -> Verdict {
   claim (result is :right) == is_exact(problem, pupil)
   claim if result is :wrong(blamed) {
     every mistake in blamed {
-      working.mistaken(problem, mistake) is some(replay) and replay.answer() == pupil
+      if working.mistaken(problem, mistake) returns made {
+        made is some(replay) and replay.answer() == pupil
+      }
     }
   }
 
@@ -54,8 +65,16 @@ pub fn judge(problem: Problem, correct: Working, pupil: Answer) -> Verdict {
   habits = Slip.all.map(slip => Mistake { slip }).filter(habit => reproduces(problem, habit, pupil))
 
   one_offs = lapses.suspects(correct, pupil).filter(
-    lapse => reproduces(problem, lapse, pupil) and not is_listed_as_habit(problem, lapse, habits)
+    lapse => suspect_fits(problem, lapse, pupil) and not is_listed_as_habit(problem, lapse, habits)
   )
+  prove every lapse in one_offs {
+    if working.mistaken(problem, lapse) returns made {
+      made is some(replay) and replay.answer() == pupil
+    }
+  } by {
+    if lapse.slip is :forgets_carries { lapses.lost_carry_gives(problem, correct, lapse, pupil) }
+  }
+
   prove every lapse: Mistake {
     if lapse.is_lapse()
         and working.mistaken(problem, lapse) returns some(replay)

@@ -1,8 +1,8 @@
 // Finds where a pupil who knows the method may have forgotten a single carry or borrow.
 //
 // Such a lapse puts the answer out by exactly what was forgotten, so the gap between the two
-// answers says which few columns are worth replaying. These are only suspects: nothing is blamed
-// until its replay gives the pupil's answer.
+// answers says which columns to suspect. A forgotten carry of that size is proved to give the
+// pupil's answer. A suspected borrow may never have been needed, so it has to be replayed.
 part lapses/proofs
 
 import ./addition
@@ -57,6 +57,12 @@ fn gap(larger: Number, smaller: Number) -> Round? {
 fn lost_carries(line: carrying.Line, row: Size?, shift: Size, lost: Round) -> List<Mistake> {
   claim every suspect in result {
     suspect.is_lapse() and suspect.only_at is some(site) and site.row == row
+  }
+
+  claim every suspect in result {
+    suspect.slip is :forgets_carries
+      and suspect.only_at is some(site)
+      and is_one_carry(lost.head * 10.power(lost.zeros), line, shift, site.place)
   }
 
   claim result.all_distinct(suspect => suspect)
@@ -121,7 +127,7 @@ pub fn suspects(correct: Working, pupil: Answer) -> List<Mistake> {
     if accounts_for(lapse, correct, pupil) { result.has(lapse) }
   }
 
-  claim every suspect in result { suspect.is_lapse() }
+  claim every suspect in result { suspect.is_lapse() and accounts_for(suspect, correct, pupil) }
   claim result.all_distinct(suspect => suspect)
 
   exact = correct.answer().number
@@ -135,6 +141,7 @@ pub fn suspects(correct: Working, pupil: Answer) -> List<Mistake> {
           suspect.is_lapse() and suspect.only_at?.row is some(done) and done < at
         }
 
+        invariant every suspect in found { accounts_for(suspect, correct, pupil) }
         invariant every lapse: Mistake {
           if accounts_for(lapse, correct, pupil)
               and lapse.only_at?.row is some(done)

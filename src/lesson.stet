@@ -58,8 +58,9 @@ pub fn Lesson.summary(self) -> List<Text> {
 pub fn Lesson.blamed(self) -> List<Mistake> {
   claim if @verdict is some(:wrong(mistakes)) { result == mistakes } else { result.size == 0 }
   claim every mistake in result {
-    working.mistaken(@exercise.problem, mistake) is some(replay)
-      and replay.answer() == @exercise.pupil_answer
+    if working.mistaken(@exercise.problem, mistake) returns made {
+      made is some(replay) and replay.answer() == @exercise.pupil_answer
+    }
   }
 
   if @verdict is some(:wrong(mistakes)) { mistakes } else { [] }

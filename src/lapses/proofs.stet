@@ -1,4 +1,4 @@
-// Why the shortcut misses no lapse.
+// Why the shortcut misses no lapse, and suspects no carry wrongly.
 part of lapses
 
 // Any lapse that spoils the answer puts it out by just what was forgotten.
@@ -16,7 +16,8 @@ pub proof fn lapse_is_accounted_for(
   match (correct, replay) {
     (:addition(added), _) =>
       carrying.loses_its_carry(added.sum, addition.column_sums(added.addends), lapse, none)
-    (:multiplication(right), :multiplication(wrong)) => lapse_in_multiplication(right, wrong, lapse)
+    (:multiplication(right), :multiplication(wrong)) =>
+      lapse_in_multiplication(right, wrong, lapse, replay.answer())
     else => {}
   }
 }
@@ -25,12 +26,16 @@ proof fn lapse_in_multiplication(
   right: multiplication.Working,
   wrong: multiplication.Working,
   lapse: Mistake,
+  pupil: Answer,
 ) {
   require right.is_right(right.top, right.bottom), lapse.is_lapse(), lapse.slip is :forgets_carries
   require right.total.sum.number.value() == right.top.value() * right.bottom.value()
   require multiplication.work(right.top, right.bottom, lapse) == wrong
   claim wrong.total.sum.number.value() == right.total.sum.number.value()
     or accounts_for(lapse, :multiplication(right), Answer { number: wrong.total.sum.number })
+  claim if accounts_for(lapse, :multiplication(right), pupil) {
+    wrong.total.sum.number.value() == pupil.number.value()
+  }
 
   if lapse.only_at is some(site) {
     if site.row is some(at) {
@@ -56,6 +61,28 @@ proof fn lapse_in_multiplication(
         lapse,
         none,
       )
+    }
+  }
+}
+
+// Forgetting a carry that's just the size of the gap gives the pupil's answer.
+pub proof fn lost_carry_gives(problem: Problem, correct: Working, lapse: Mistake, pupil: Answer) {
+  require correct.is_right(problem), is_exact(problem, correct.answer())
+  require lapse.slip is :forgets_carries, accounts_for(lapse, correct, pupil)
+  require pupil.remainder.value() == 0
+  claim if working.mistaken(problem, lapse) returns made {
+    made is some(replay) and replay.answer() == pupil
+  }
+
+  if working.mistaken(problem, lapse) is some(replay) {
+    number.only_one_spelling(replay.answer().number, pupil.number)
+    number.only_one_spelling(replay.answer().remainder, pupil.remainder)
+    match (correct, replay) {
+      (:addition(added), _) =>
+        carrying.loses_its_carry(added.sum, addition.column_sums(added.addends), lapse, none)
+      (:multiplication(right), :multiplication(wrong)) =>
+        lapse_in_multiplication(right, wrong, lapse, pupil)
+      else => {}
     }
   }
 }
