@@ -204,6 +204,18 @@ pub fn parse(text: Str) -> Exercise {
 
   claim if succeeds and result.pupil_answer is some(answer) { gives(with_short_r(reply), answer) }
 
+  // A well-formed problem is refused only for a pupil's answer that isn't well formed.
+  claim every meant: Problem {
+    if states(signs_in(question), terms_in(question), meant) and meant.refusal() is none {
+      (if reply == "" or reply == "?" { succeeds }) and every answer: Answer {
+        if gives(with_short_r(reply), answer)
+            and (meant is :divide(_, _) or not with_short_r(reply).has('r')) {
+          succeeds
+        }
+      }
+    }
+  }
+
   (left, right) = text.cut('=')
   problem = parse_problem(left)
   typed = (right else "").trim()
