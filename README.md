@@ -19,9 +19,9 @@ Open the SVG in a browser. Carries float to the next column, and each borrowed t
     out/arithmetic 347 x 26 = 2776 --text                   # the findings, with no picture
     echo '12 * 34' | out/arithmetic - --text                # from standard input
 
-The findings go to standard error, except with `--text`. The exit code is 2 if the problem or an option is refused, 3 if the output can't be written, and otherwise 0, even for a wrong answer.
+The findings go to standard error, except with `--text`. The exit code is 2 if the problem or an option is refused, 3 if the output can't be written, and otherwise 0, even for a wrong answer. A closed pipe ends it with 141.
 
-Numbers are whole, and may be of any length. Multiplication and division take time and memory in proportion to the two lengths multiplied: 1,000 digits by 1,000 makes a 660 MB picture in 4 seconds, and 5,000 by 5,000 needs 3 GB of memory even with `--text`.
+Numbers are whole, and may be of any length. Multiplication and division take time and memory in proportion to the second number's length times the longer one's: 1,000 digits by 1,000 makes a 660 MB picture in 4 seconds, and 5,000 by 5,000 needs 3 GB of memory even with `--text`. So put the shorter factor second: 7 times a number of 10,000 digits needs 1 GB, and the other way round needs next to nothing.
 
 ## The slips
 [src/slips.stet](src/slips.stet) describes each one.
@@ -36,14 +36,14 @@ Numbers are whole, and may be of any length. Multiplication and division take ti
 | × | no-placeholders, stops-after-one-row, column-by-column, adds-carry-first, times-zero-is-same, adds-rows-without-carries |
 | ÷ | skips-zeros, drops-last-zero, stops-early, loses-leftovers, ignores-remainders, drops-remainder, remainder-too-big |
 
-Each is tried as a habit, made at every chance. forgets-carries and forgets-to-reduce are also tried as a lapse in a single column.
+Each is tried as a habit, made at every chance, except that a habit in carrying leaves a multiplication's final addition alone. forgets-carries and forgets-to-reduce are also tried as a lapse in a single column.
 
 ## How sure it is
 The proofs cover numbers of any length. They speak of runs that finish, and don't rule out a failed check or running out of memory.
 
 | Proved | Where the proof stops, and tests take over |
 |-|-|
-| **Reading.** The numbers that are worked are those that were typed, in their order, and so are the pupil's answer and remainder. A well-formed problem is accepted if it has an answer. | Which characters are signs, the cutting of the line at them, the words for "remainder", and which reason a refusal gives. |
+| **Reading.** The numbers that are worked are those that were typed, in their order, and so are the pupil's answer and remainder. A well-formed line is accepted, unless it goes below zero or divides by zero. A comma is taken only where it could mark thousands. | Which characters are signs, the cutting of the line at them, the words for "remainder", which reason a refusal gives, and that the command goes on to show each line that's accepted. |
 | **The answer** of the correct working is exact. A division's remainder is exact too, and less than the divisor. | |
 | **Each step** of the correct working is right: a column's total, digit and carry, a borrow's before and after, a row of a multiplication, and a division's part, digit, product and leftover. | Turning those steps into captions and marks on the paper. |
 | **The verdict.** The pupil's answer is called right if it's exact, and only then. | |
@@ -57,7 +57,7 @@ The proofs cover numbers of any length. They speak of runs that finish, and don'
 - For the correct working and for each mistake, [the finished paper](src/paper.tests) has every digit of the working in its square, with no other digit, and none written over another.
 - [Each caption](src/captions.tests) speaks of the highlighted digits, says what's then written, and has its sums right, apart from the slip that it acts out.
 - [The SVG is read back](src/picture.tests), and has each word and stroke of the script, in its place and at its time.
-- [A script](test/pictures.py) compares the built program's answers with Python's, on up to 100,000 digits.
+- [A script](test/pictures.py) compares the built program's answers with Python's, on up to 100,000 digits. [Another](test/speed.py) checks that finding many lapses takes about as long as finding none.
 
 **Checked on every run:** indexes and overflow, and that a replayed slip parts from the correct working somewhere. A failed check ends the program with code 101.
 
