@@ -1,12 +1,8 @@
 # Notes
 
 ## Open questions about the spec
-- **Are decimals and negative numbers meant?** The spec speaks of digits and remainders, so only whole numbers are taken. A subtraction that would go below zero is refused, since the column method has no working for it.
-- **Do leading zeros count in "digit for digit"?** They don't: a pupil who writes 025 under 503 − 478 is right. In the same way, "r 0" and no remainder are one answer.
-- **May two different slips be blamed together?** They aren't. With enough slips combined, almost any answer can be made, and the blame would mean little.
 - **Should a habit in carrying spoil a multiplication's final addition too?** It doesn't, so a pupil who never carries, and gets 58 × 67 = 3336, fits no slip. She could be a slip of her own.
 - **Should "divides each digit alone" hold for the first digit too?** It doesn't, so 156 ÷ 3 = 12, from 0, 1 and 2, fits no slip.
-- **Should a pupil's 0,125 under 1,000 − 875 be taken as 125?** It's refused, since it looks just like a decimal. 0125 is taken.
 
 ## Rules that must always hold
 1. The working that's shown as correct is of the problem that I typed, and is exact in every step, however many digits there are, remainder included.
@@ -17,9 +13,12 @@
 6. The animation pauses at the first step where the two workings differ, and not before.
 
 ## Other rules that a user would notice
+- Numbers are whole. A subtraction that would go below zero is refused.
+- Leading zeros and "r 0" don't count: a pupil who writes 025 under 503 − 478 is right, and "r 0" and no remainder are one answer.
+- Slips aren't combined. Each that's listed gives the pupil's answer by itself.
 - Only an addition may have more than two numbers, and a problem can't mix operations.
 - The signs are `+`, then `-` `−` `–`, then `x` `X` `*` `×`, and then `/` `÷` `:`. A remainder follows `r`, `rem` or `remainder`.
-- A comma in a number has to mark thousands, so "3,5" and "0,125" are refused, in a pupil's answer too. "1,250" is always 1250.
+- A comma in a number has to mark thousands, so "3,5" and "0,125" are refused, even as a pupil's answer to 1,000 − 875. "1,250" is always 1250.
 - Subtraction is by decomposition, and multiplication starts with the ones digit and writes placeholder zeros.
 - Slips are listed in the catalog's order, with lapses in a single column last. That isn't an order of likelihood.
 - Each column where a lapse fits is listed, unless its slip as a habit makes the very same working. Then only the habit is.
