@@ -47,6 +47,21 @@ test "the pupil's answer is judged" with scenarios {
   })
 }
 
+test "a pupil who never carries is recognized, if she has rows to add" with scenarios {
+  with_tool(() => {
+    expect run_command("58 x 67 = 3336 --text").stdout.lines() == [
+      "58 × 67 = 3886",
+      "The pupil's answer, 3336, is wrong. This slip gives it:",
+      "1. never-carries: Doesn't carry, either in the rows or when adding them up.",
+    ]
+    expect run_command("56 x 7 = 352 --text").stdout.lines() == [
+      "56 × 7 = 392",
+      "The pupil's answer, 352, is wrong. This slip gives it:",
+      "1. forgets-carries: Writes a column's last digit, but doesn't carry the rest.",
+    ]
+  })
+}
+
 test "the picture is printed or saved, and the answer goes to standard error" with scenarios {
   with_tool(() => {
     printed = run_command("58 + 67")
