@@ -128,6 +128,13 @@ fn rows(bottom: Int, row: fn(Int) -> Int) -> List<Int> {
   per_column(width(bottom), place => row(digit(bottom, place)) * ten(place))
 }
 
+// Returns none if there's only one row.
+pub fn never_carrying(top: Int, bottom: Int) -> Int? {
+  if bottom < 10 { return none }
+  written = rows(bottom, factor => carried(products(top, factor), :forgets_carries))
+  carried(column_sums(written), :forgets_carries)
+}
+
 fn multiplied(top: Int, bottom: Int, slip: Slip) -> Int {
   match slip {
     :adds_instead => top + bottom

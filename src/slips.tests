@@ -1,6 +1,7 @@
 // Holds every slip to its description, as model.tests reads it.
 import ./diagnosis
 import ./helpers { Sample, n }
+import ./lesson { Lesson }
 import ./model { Question }
 import ./problem as problems { Problem }
 import ./working
@@ -66,4 +67,17 @@ test "a slip of another operation gives no answer" (sample: Sample, slip: Slip) 
   if not slip.operations.has(problem.operation()) {
     expect working.mistaken(problem, Mistake { slip }) is none
   }
+}
+
+// The tests below start from a pupil, and not from the catalog, so they notice a slip that it
+// lacks.
+fn is_blamed(line: Str, label: Str) -> Bool {
+  Lesson(problems.parse(line)).blamed().any(mistake => mistake.slip.label() == label)
+}
+
+test "any wrong answer of a pupil who never carries is put down to that" (sample: Sample) {
+  problem = Sample { ..sample, operation: :multiplication }.problem()
+  question = question_of(problem)
+  answer = model.never_carrying(question.numbers[0], question.numbers[1]) else return
+  expect is_blamed("{problem} = {answer}", "never-carries") == ("{answer}" != question.exact())
 }
