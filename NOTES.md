@@ -1,7 +1,6 @@
 # Notes
 
 ## Open questions about the spec
-- **Should a habit in carrying spoil a multiplication's final addition too?** It doesn't, so a pupil who never carries, and gets 58 × 67 = 3336, fits no slip. She could be a slip of her own.
 - **Should "divides each digit alone" hold for the first digit too?** It doesn't, so 156 ÷ 3 = 12, from 0, 1 and 2, fits no slip.
 
 ## Rules that must always hold
@@ -21,9 +20,11 @@
 - A comma in a number has to mark thousands, so "3,5" and "0,125" are refused, even as a pupil's answer to 1,000 − 875. "1,250" is always 1250.
 - Subtraction is by decomposition, and multiplication starts with the ones digit and writes placeholder zeros.
 - Slips are listed in the catalog's order, with lapses in a single column last. That isn't an order of likelihood.
+- A habit is listed wherever it fits, even beside another with the same working.
 - Each column where a lapse fits is listed, unless its slip as a habit makes the very same working. Then only the habit is.
 - A lapse is placed in the column where the pupil was writing: the one that should have carried, or that borrowed. A row's placeholder zeros count as columns.
-- In a multiplication, a lapse with no row named is in the final addition. A habit in carrying applies to the rows, and not to that addition.
+- In a multiplication, a lapse with no row named is in the final addition. Of the habits, only adds-rows-without-carries and never-carries spoil that addition.
+- In never-carries, as in forgets-carries, each line's last column is written whole. It gives no answer when the second number has one digit.
 - A slip that would leave the pupil with nothing to borrow from gives no answer, and so is never blamed.
 - A slip in subtraction goes by the top digit as it stands after any borrows, so a 1 that has lent counts as a 0.
 - In column-by-column, the shorter number's first digit is used again once it runs out. In loses-leftovers and ignores-remainders, the quotient's first digit is found as usual.

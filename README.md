@@ -33,10 +33,10 @@ Numbers are whole, and may be of any length. Multiplication and division take ti
 | − and × | adds-instead |
 | − | smaller-from-larger, zero-when-short, zero-minus-n-is-n, zero-minus-n-is-zero, forgets-to-reduce |
 | − across a zero | stops-at-zero, zero-becomes-nine, nines-for-free, zeros-stay-ten, skips-over-zero |
-| × | no-placeholders, stops-after-one-row, column-by-column, adds-carry-first, times-zero-is-same, adds-rows-without-carries |
+| × | no-placeholders, stops-after-one-row, column-by-column, adds-carry-first, times-zero-is-same, adds-rows-without-carries, never-carries |
 | ÷ | skips-zeros, drops-last-zero, stops-early, loses-leftovers, ignores-remainders, drops-remainder, remainder-too-big |
 
-Each is tried as a habit, made at every chance, except that a habit in carrying leaves a multiplication's final addition alone. forgets-carries and forgets-to-reduce are also tried as a lapse in a single column.
+Each is tried as a habit, made at every chance, except that only adds-rows-without-carries and never-carries spoil a multiplication's final addition. forgets-carries and forgets-to-reduce are also tried as a lapse in a single column.
 
 ## How sure it is
 The proofs cover numbers of any length. They speak of runs that finish, and don't rule out a failed check or running out of memory.

@@ -40,7 +40,7 @@ fn settle(total: Size, is_last: Bool, slip: Slip?) -> Column {
   (written, carry) = match slip {
     some(:drops_last_carry) if is_last => (total % 10, 0)
     _ if is_last or total <= 9 => (total, 0)
-    some(:forgets_carries) => (total % 10, 0)
+    some(:forgets_carries | :never_carries) => (total % 10, 0)
     some(:writes_whole_totals) => (total, 0)
     some(:carries_wrong_digit) => (total / 10, total % 10)
     else => (total % 10, total / 10)

@@ -217,7 +217,7 @@ pub fn Question.mistakes(self) -> List<Mistake> {
   mistakes
 }
 
-// Returns none if the mistake leaves the pupil stuck.
+// Returns none if the mistake leaves the pupil stuck, or can't be made in this question.
 pub fn Question.answer_with(self, mistake: Mistake) -> Text? {
   (a, b) = (@numbers[0], @numbers[1])
   match (@operation, mistake.slip, mistake.only_at) {
@@ -226,6 +226,7 @@ pub fn Question.answer_with(self, mistake: Mistake) -> Text? {
     (:addition, _, some(site)) => "{carried_but_once(column_sums(@numbers), site.place)}"
     (:subtraction, slip, none) => "{try subtracted(a, b, slip)}"
     (:subtraction, _, some(site)) => "{subtracted_but_once(a, b, site.place)}"
+    (:multiplication, :never_carries, _) => "{try never_carrying(a, b)}"
     (:multiplication, slip, none) => "{multiplied(a, b, slip)}"
     (:multiplication, _, some(site)) => "{multiplied_but_once(a, b, site)}"
     (:division, slip, _) => with_remainder(divided(a, b, slip))

@@ -159,10 +159,13 @@ pub fn work(top: Number, bottom: Number, mistake: Mistake? = none) -> Working {
   Working { top, bottom, rows, total: addition.work(addends, mistake_in_total(mistake)) }
 }
 
-// A pupil whose habit is to carry wrongly as she multiplies still adds the rows correctly.
+// Only two habits spoil the sum of the rows. A pupil with any other still adds them correctly.
 fn mistake_in_total(mistake: Mistake?) -> Mistake? {
   made = try mistake
-  if made.slip is :adds_rows_without_carries { return Mistake { slip: :forgets_carries } }
+  if made.slip is :adds_rows_without_carries | :never_carries {
+    return Mistake { slip: :forgets_carries }
+  }
+
   if made.only_at is none { none } else { made }
 }
 

@@ -24,6 +24,7 @@ pub table Slip              | operations: [Operation]         | description: Str
   adds_carry_first          | [:multiplication]               | "Adds the carry to the next digit before multiplying it."
   times_zero_is_same        | [:multiplication]               | "Thinks that a digit times 0 is that digit."
   adds_rows_without_carries | [:multiplication]               | "Gets each row right, but doesn't carry when adding them up."
+  never_carries             | [:multiplication]               | "Doesn't carry, either in the rows or when adding them up."
   skips_zeros               | [:division]                     | "Writes nothing, instead of 0, when the divisor doesn't go in."
   drops_last_zero           | [:division]                     | "Leaves the final 0 off the quotient."
   stops_early               | [:division]                     | "Never brings down the last digit."

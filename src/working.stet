@@ -66,11 +66,18 @@ fn as_lined_up(numbers: [Number], slip: Slip) -> List<Number> {
   numbers.map(each => each.shifted(width - each.width()))
 }
 
+fn applies_to(slip: Slip, problem: Problem) -> Bool {
+  match problem {
+    :multiply(_, bottom) if slip is :never_carries => bottom.width() > 1
+    else => slip.operations.has(problem.operation())
+  }
+}
+
 // The working of a pupil who makes this mistake. Returns none if it's a slip of
-// another operation, or if it leaves her stuck, with nothing to borrow from.
+// another kind of problem, or if it leaves her stuck, with nothing to borrow from.
 pub fn mistaken(problem: Problem, mistake: Mistake) -> Working? {
   slip = mistake.slip
-  if not slip.operations.has(problem.operation()) { return none }
+  if not applies_to(slip, problem) { return none }
 
   numbers = as_lined_up(problem.numbers(), slip)
   match problem {
