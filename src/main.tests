@@ -62,6 +62,31 @@ test "a pupil who never carries is recognized, if she has rows to add" with scen
   })
 }
 
+test "so is one who divides each digit alone, if the divisor has one digit" with scenarios {
+  with_tool(() => {
+    alone = "Divides each digit alone, even the first, and keeps"
+    expect run_command("156 / 3 = 12 --text").stdout.lines() == [
+      "156 ÷ 3 = 52",
+      "The pupil's answer, 12, is wrong. Each of these slips gives it:",
+      "1. each-digit-alone: {alone} only the last remainder.",
+      "2. each-digit-no-remainder: {alone} no remainder.",
+    ]
+    expect run_command("457 / 3 = 112 r 1 --text").stdout.lines() == [
+      "457 ÷ 3 = 152 r 1",
+      "The pupil's answer, 112 r 1, is wrong. Each of these slips gives it:",
+      "1. loses-leftovers: Starts correctly, then divides each digit alone, and keeps only the last remainder.",
+      "2. each-digit-alone: {alone} only the last remainder.",
+    ]
+    expect run_command("7 / 3 = 2 --text").stdout.lines()[2..] == [
+      "1. ignores-remainders: Starts correctly, then divides each digit alone, and keeps no remainder.",
+      "2. each-digit-no-remainder: {alone} no remainder.",
+      "3. drops-remainder: Leaves the remainder out of the answer.",
+    ]
+    expect run_command("156 / 12 = 0 r 6 --text").stdout
+      == "156 ÷ 12 = 13\nThe pupil's answer, 0 r 6, is wrong. No slip in the catalog gives it.\n"
+  })
+}
+
 test "the picture is printed or saved, and the answer goes to standard error" with scenarios {
   with_tool(() => {
     printed = run_command("58 + 67")
