@@ -168,6 +168,13 @@ fn digit_by_digit(dividend: Int, divisor: Int) -> (Int, Int) {
   (digit_by_digit(dividend / 10, divisor).0 * 10 + last / divisor, last % divisor)
 }
 
+// Every digit is divided by itself. Returns none if the divisor has more than one.
+pub fn each_digit_alone(dividend: Int, divisor: Int, keeps_remainder: Bool) -> Text? {
+  if divisor > 9 { return none }
+  quotient = worth(per_column(width(dividend), place => digit(dividend, place) / divisor))
+  with_remainder((quotient, if keeps_remainder { dividend % 10 % divisor } else { 0 }))
+}
+
 fn divided(dividend: Int, divisor: Int, slip: Slip) -> (Int, Int) {
   (quotient, remainder) = (dividend / divisor, dividend % divisor)
   match slip {

@@ -81,3 +81,13 @@ test "any wrong answer of a pupil who never carries is put down to that" (sample
   answer = model.never_carrying(question.numbers[0], question.numbers[1]) else return
   expect is_blamed("{problem} = {answer}", "never-carries") == ("{answer}" != question.exact())
 }
+
+test "so is any of a pupil who divides each digit alone" (sample: Sample, keeps_remainder: Bool) {
+  dividend = question_of(sample.problem()).numbers[0]
+  label = if keeps_remainder { "each-digit-alone" } else { "each-digit-no-remainder" }
+  for divisor in 1..10 {
+    answer = model.each_digit_alone(dividend, divisor, keeps_remainder) else panic("it's one digit")
+    exact = Question { operation: :division, numbers: [dividend, divisor] }.exact()
+    expect is_blamed("{dividend} / {divisor} = {answer}", label) == (answer != exact)
+  }
+}
