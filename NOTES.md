@@ -1,7 +1,7 @@
 # Notes
 
 ## Open questions about the spec
-- **Should "divides each digit alone" hold for the first digit too?** It doesn't, so 156 ÷ 3 = 12, from 0, 1 and 2, fits no slip.
+None.
 
 ## Rules that must always hold
 1. The working that's shown as correct is of the problem that I typed, and is exact in every step, however many digits there are, remainder included.
@@ -28,6 +28,7 @@
 - A slip that would leave the pupil with nothing to borrow from gives no answer, and so is never blamed.
 - A slip in subtraction goes by the top digit as it stands after any borrows, so a 1 that has lent counts as a 0.
 - In column-by-column, the shorter number's first digit is used again once it runs out. In loses-leftovers and ignores-remainders, the quotient's first digit is found as usual.
+- each-digit-alone and each-digit-no-remainder give no answer when the divisor has more than one digit. Their replays show every digit being divided, and say when a leftover is lost and cross it out. As in any division, the quotient's leading zeros aren't written.
 - If the answer is right, or no slip fits, only the correct working is drawn, with the verdict under it.
 - Two steps differ if they use different digits, even if they write the same. Then the digits that they use are ringed.
 - After the pause, which lasts 5 seconds, the pupil's working finishes first, and then the correct one.

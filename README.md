@@ -34,7 +34,7 @@ Numbers are whole, and may be of any length. Multiplication and division take ti
 | − | smaller-from-larger, zero-when-short, zero-minus-n-is-n, zero-minus-n-is-zero, forgets-to-reduce |
 | − across a zero | stops-at-zero, zero-becomes-nine, nines-for-free, zeros-stay-ten, skips-over-zero |
 | × | no-placeholders, stops-after-one-row, column-by-column, adds-carry-first, times-zero-is-same, adds-rows-without-carries, never-carries |
-| ÷ | skips-zeros, drops-last-zero, stops-early, loses-leftovers, ignores-remainders, drops-remainder, remainder-too-big |
+| ÷ | skips-zeros, drops-last-zero, stops-early, loses-leftovers, ignores-remainders, each-digit-alone, each-digit-no-remainder, drops-remainder, remainder-too-big |
 
 Each is tried as a habit, made at every chance, except that only adds-rows-without-carries and never-carries spoil a multiplication's final addition. forgets-carries and forgets-to-reduce are also tried as a lapse in a single column.
 

@@ -160,7 +160,8 @@ fn Viewer.hears_dividing(edit self, said: Sentence, seen: [Int], beat: Beat) -> 
     ("# doesn't go into #", [divisor, part]) => @hears_times(divisor, part, 0, seen)
     ("# goes into # once", [divisor, part]) => @hears_times(divisor, part, 1, seen)
     ("# goes into #, # times", [divisor, part, times]) => @hears_times(divisor, part, times, seen)
-    ("Write nothing, and move on", []) => beat.strokes.is_empty()
+    ("Write nothing, and move on", []) => beat.strokes.size == beat.caption.count("is forgotten")
+      and beat.strokes.all(stroke => stroke is :cross_out(_, _))
     ("Bring down the # to make #", [digit, part]) => {
       to = beat.figures()[0].cell
       crossed = beat.strokes.any(stroke => stroke is :cross_out(_, _))
@@ -168,8 +169,15 @@ fn Viewer.hears_dividing(edit self, said: Sentence, seen: [Int], beat: Beat) -> 
       seen == [digit] and pencil == digit and part == beside * 10 + digit
     }
     ("The # left over is forgotten", [left]) => {
-      y = beat.figures()[0].cell.y
-      @slip is not none and @read(Span { left: 0, right: beat.focus[0].left, y }) == left
+      // It stands where the next digit is brought down to, or else in the dividend, before that
+      // digit.
+      row = if beat.caption.contains("Bring down") {
+        Span { left: 0, right: beat.focus[0].left, y: beat.figures()[0].cell.y }
+      } else {
+        Span { left: 0, right: beat.focus[1].left - 1, y: 0 }
+      }
+
+      @slip is not none and @read(row) == left
     }
     ("The # left over is the remainder", [left]) => seen == [left] and pencil == left
     ("The # left over is ignored", [left]) => @slip is not none and seen == [left]

@@ -78,8 +78,12 @@ test "slips in division" {
   expect verdict_on("4239 / 7 = 605") == "drops-remainder"
   expect verdict_on("4239 / 7 = 604 r 11") == "remainder-too-big"
   expect verdict_on("843 / 4 = 21 r 3") == "skips-zeros; drops-last-zero"
-  expect verdict_on("75 / 3 = 21 r 2") == "loses-leftovers"
-  expect verdict_on("75 / 3 = 21") == "ignores-remainders"
+  expect verdict_on("75 / 3 = 21 r 2") == "loses-leftovers; each-digit-alone"
+  expect verdict_on("75 / 3 = 21") == "ignores-remainders; each-digit-no-remainder"
+  expect verdict_on("175 / 3 = 51 r 2") == "loses-leftovers"
+  expect verdict_on("175 / 3 = 51") == "ignores-remainders"
+  expect verdict_on("175 / 3 = 21 r 2") == "each-digit-alone"
+  expect verdict_on("175 / 3 = 21") == "each-digit-no-remainder"
 }
 
 test "the remainder has to match too" {

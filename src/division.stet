@@ -92,7 +92,14 @@ fn writes_zero(has_begun: Bool, is_last: Bool, slip: Slip?) -> Bool {
   }
 }
 
-pub fn loses_leftovers(slip: Slip?) -> Bool { slip is some(:loses_leftovers | :ignores_remainders) }
+pub fn divides_each_digit(slip: Slip?) -> Bool {
+  slip is some(:each_digit_alone | :each_digit_no_remainder)
+}
+
+// `has_begun` says whether the quotient has a digit yet.
+pub fn loses_leftover(has_begun: Bool, slip: Slip?) -> Bool {
+  divides_each_digit(slip) or (has_begun and slip is some(:loses_leftovers | :ignores_remainders))
+}
 
 pub fn work(dividend: Number, divisor: Number, slip: Slip? = none) -> Working {
   require not divisor.is_zero()
@@ -143,7 +150,7 @@ pub fn work(dividend: Number, divisor: Number, slip: Slip? = none) -> Working {
 
     has_begun = not written.is_empty()
     is_last = place == last_place
-    if has_begun and loses_leftovers(slip) { left = Number.zero() }
+    if loses_leftover(has_begun, slip) { left = Number.zero() }
     spec (so_far, had) = (worth(written.reversed()), left.value())
     part = left.followed_by(dividend.digits[place])
     var digit = multiples.times_into(part)
@@ -169,7 +176,10 @@ pub fn work(dividend: Number, divisor: Number, slip: Slip? = none) -> Working {
     prove steps.map(step => step.digit) == digits_before + [digit]
   }
 
-  if slip is some(:drops_remainder | :ignores_remainders) { left = Number.zero() }
+  if slip is some(:drops_remainder | :ignores_remainders | :each_digit_no_remainder) {
+    left = Number.zero()
+  }
+
   Working {
     dividend,
     divisor,

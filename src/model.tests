@@ -236,6 +236,8 @@ pub fn Question.answer_with(self, mistake: Mistake) -> Text? {
     (:multiplication, :never_carries, _) => "{try never_carrying(a, b)}"
     (:multiplication, slip, none) => "{multiplied(a, b, slip)}"
     (:multiplication, _, some(site)) => "{multiplied_but_once(a, b, site)}"
+    (:division, :each_digit_alone, _) => each_digit_alone(a, b, keeps_remainder: true)
+    (:division, :each_digit_no_remainder, _) => each_digit_alone(a, b, keeps_remainder: false)
     (:division, slip, _) => with_remainder(divided(a, b, slip))
   }
 }

@@ -167,6 +167,44 @@ test "a long division brings down a digit at a time" {
     """
 }
 
+test "a leftover that's lost before the quotient begins is crossed out in the dividend" {
+  paper = acted("156 / 3", :each_digit_alone)
+  expect paper.captions()[1..6] == [
+    "3 doesn't go into 1. Write nothing, and move on.",
+    "The 1 left over is forgotten. 3 goes into 5 once. Write 1.",
+    "1 × 3 = 3.",
+    "5 − 3 = 2.",
+    "The 2 left over is forgotten. Bring down the 6 to make 6.",
+  ]
+  expect paper.page()[..2] == ["       1  2", " 3  1/ 5  6"]
+}
+
+test "each digit that's divided alone is shown, and so is each leftover that's lost" (
+  dividend: u32,
+) {
+  slip = each(Slip.each_digit_alone, :each_digit_no_remainder)
+  digits = "{dividend}".bytes.map(byte => Int(byte - '0'))
+  last_fate = if slip is :each_digit_alone { "the remainder" } else { "ignored" }
+  for divisor in 1..10 {
+    var expected = List<Text>()
+    for at, digit in digits {
+      expected.push("into {digit}")
+      fate = if at < digits.size - 1 { "forgotten" } else { last_fate }
+      if digit % divisor > 0 { expected.push("The {digit % divisor} left over is {fate}") }
+    }
+
+    var heard = List<Text>()
+    for sentence in acted("{dividend} / {divisor}", slip).captions().join(" ").split_text(". ") {
+      if sentence.contains("left over") { heard.push(sentence) }
+      if sentence.cut_text("into ").1 is some(rest) {
+        heard.push("into {rest[..rest.skip(0, ascii_set("0123456789"))]}")
+      }
+    }
+
+    expect heard == expected
+  }
+}
+
 // What a reader of the finished paper finds in the box around the answer.
 fn Script.boxed(self) -> Text {
   [:box_answer(box)] = @beats[@beats.size - 1].strokes[..] else panic("the answer isn't boxed")

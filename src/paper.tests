@@ -104,6 +104,12 @@ fn Page.division(edit self, divided: division.Working, slip: Slip?) {
   var y = 0
   for x, step in divided.steps {
     if step.is_written { @note(x, -1, "{step.digit}") }
+    if slip is some(:each_digit_alone | :each_digit_no_remainder)
+        and x > 0
+        and not divided.steps[x - 1].left.is_zero() {
+      @crossed.add(Cell { x: x - 1, y })
+    }
+
     if y > 0 {
       @note(x, y, dividend[x..x + 1])
       lost = divided.steps[x - 1].left

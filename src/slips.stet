@@ -28,8 +28,10 @@ pub table Slip              | operations: [Operation]         | description: Str
   skips_zeros               | [:division]                     | "Writes nothing, instead of 0, when the divisor doesn't go in."
   drops_last_zero           | [:division]                     | "Leaves the final 0 off the quotient."
   stops_early               | [:division]                     | "Never brings down the last digit."
-  loses_leftovers           | [:division]                     | "Divides each digit alone, losing what the one before left over."
-  ignores_remainders        | [:division]                     | "Divides each digit alone, and keeps no remainder, even at the end."
+  loses_leftovers           | [:division]                     | "Starts correctly, then divides each digit alone, and keeps only the last remainder."
+  ignores_remainders        | [:division]                     | "Starts correctly, then divides each digit alone, and keeps no remainder."
+  each_digit_alone          | [:division]                     | "Divides each digit alone, even the first, and keeps only the last remainder."
+  each_digit_no_remainder   | [:division]                     | "Divides each digit alone, even the first, and keeps no remainder."
   drops_remainder           | [:division]                     | "Leaves the remainder out of the answer."
   remainder_too_big         | [:division]                     | "Makes the last digit one too small, so the remainder is too big."
 }

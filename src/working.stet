@@ -69,6 +69,7 @@ fn as_lined_up(numbers: [Number], slip: Slip) -> List<Number> {
 fn applies_to(slip: Slip, problem: Problem) -> Bool {
   match problem {
     :multiply(_, bottom) if slip is :never_carries => bottom.width() > 1
+    :divide(_, divisor) if division.divides_each_digit(slip) => divisor.width() == 1
     else => slip.operations.has(problem.operation())
   }
 }

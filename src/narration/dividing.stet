@@ -16,22 +16,23 @@ fn set_out(working: Working) -> Beat {
   Beat { caption: "Set out the division, with {working.dividend} under the bar.", strokes }
 }
 
-// `lost` is what the step before left over, if the pupil forgets it.
-fn bring_down(digit: Int, to: Cell, step: Step, lost: Number?) -> Beat {
-  from = Cell { ..to, y: 0 }
-  var strokes = List<Stroke>(), caption = ""
-  if lost is some(leftover) {
-    caption = "The {leftover} left over is forgotten. "
-    for place in reverse 0..leftover.width() {
-      strokes.push(:cross_out(Cell { ..to, x: to.x - 1 - place }, is_small: false))
-    }
+// Begins a beat by crossing out what the step before left over, which ends at `ones`.
+fn forget(edit beat: Beat, leftover: Number, ones: Cell) {
+  var crossings = List<Stroke>()
+  for place in reverse 0..leftover.width() {
+    crossings.push(:cross_out(Cell { ..ones, x: ones.x - place }, is_small: false))
   }
 
-  strokes.push(:write(Figure { cell: to, text: "{digit}", ink: :pencil, from }))
+  beat.caption = "The {leftover} left over is forgotten. {beat.caption}"
+  beat.strokes = crossings + beat.strokes
+}
+
+fn bring_down(digit: Int, to: Cell, step: Step) -> Beat {
+  from = Cell { ..to, y: 0 }
   Beat {
-    caption: "{caption}Bring down the {digit} to make {step.part}.",
+    caption: "Bring down the {digit} to make {step.part}.",
     focus: [from.span()],
-    strokes,
+    strokes: [:write(Figure { cell: to, text: "{digit}", ink: :pencil, from })],
   }
 }
 
@@ -93,20 +94,28 @@ pub fn narrate(working: Working, slip: Slip?) -> Script {
   first = working.steps.find_where(step => step.is_written) else panic("a quotient has a digit")
   last = working.steps.size - 1
 
-  // Of the steps before the quotient is due to begin, only the last is worth showing. A pupil who
-  // stops before then still starts where the correct working does.
+  // Of the steps before the quotient is due to begin, only the last is worth showing, unless each
+  // digit is divided alone. A pupil who stops before then still starts where the correct working
+  // does.
   due = working.steps.find_where(step => step.digit > 0) else working.dividend.width() - 1
+  start = if division.divides_each_digit(slip) { 0 } else { max(due - 1, 0) }
   var y = 0
-  for x in max(due - 1, 0)..=last {
+  for x in start..=last {
     step = working.steps[x]
+    var beats = List<Beat>()
     if x > first {
-      before = working.steps[x - 1].left
-      is_lost = division.loses_leftovers(slip) and not before.is_zero()
       digit = working.dividend.digits[working.dividend.width() - 1 - x]
-      paper.add(bring_down(digit, Cell { x, y }, step, if is_lost { before } else { none }))
+      beats.push(bring_down(digit, Cell { x, y }, step))
     }
 
-    paper.add(divide(working.divisor, step, Cell { x, y }))
+    beats.push(divide(working.divisor, step, Cell { x, y }))
+    if division.loses_leftover(has_begun: x > first, slip)
+        and working.steps.get(x - 1) is some(before)
+        and not before.left.is_zero() {
+      forget(edit beats[0], before.left, Cell { x: x - 1, y })
+    }
+
+    paper.beats.append(beats)
     if step.digit > 0 {
       take_away(edit paper, working.divisor, step, Cell { x, y })
       y += 2
