@@ -17,6 +17,18 @@ test "a problem may be several words, or come from standard input" with scenario
   })
 }
 
+test "a problem may be pasted from a document" with scenarios {
+  with_tool(() => {
+    expected = run_command("503 - 278 = 325 --text")
+    pasted = "\u{feff}503\u{a0}-\u{2009}278\u{202f}=\u{a0}325\u{a0}"
+    expect run_command("- --text", input: "{pasted}\n") == expected
+    expect run_command("'{pasted}' --text") == expected
+    expect run_command("503 '-\u{a0}278' = 325 --text") == expected
+    expect run_command("'1\u{a0}250 + 3' --text")
+      == refused("each side of the sign needs a whole number, such as 1234 or 1,234")
+  })
+}
+
 test "a problem that can't be worked is refused" with scenarios {
   with_tool(() => {
     expect run_command("-t 7 / 0") == refused("nothing can be divided by zero")
