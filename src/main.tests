@@ -29,6 +29,21 @@ test "a problem may be pasted from a document" with scenarios {
   })
 }
 
+test "a pasted space does what a plain one does, wherever it is in any argument" with scenarios {
+  line = each("1,250-78=1228", "17/5=2rem7", "1+2=?")
+  space = each("\u{a0}", "\u{2009}", "\u{202f}")
+  with_tool(() => {
+    for at in 0..=line.size {
+      spaced = "{line[..at]} {line[at..]}"
+      for cut in 0..=spaced.size {
+        words = [spaced[..cut], spaced[cut..]].map(word => "'{word}'")
+        expect run_command("-t {words.map(word => word.replace(" ", space)).join(" ")}")
+          == run_command("-t {words.join(" ")}")
+      }
+    }
+  })
+}
+
 test "a problem that can't be worked is refused" with scenarios {
   with_tool(() => {
     expect run_command("-t 7 / 0") == refused("nothing can be divided by zero")

@@ -35,6 +35,15 @@ test "a decimal with a comma and three places isn't read as a whole number" {
   expect parse("1 : 8 = 0,125") fails :bad_answer
 }
 
+test "a byte-order mark is ignored at the start, and no other hidden character is taken" {
+  line = " 17 / 5 = 3 r 2 "
+  hidden = each("\u{feff}", "\u{feff}\u{feff}", "\u{2003}", "\u{2007}", "\u{200b}", "\u{3000}")
+  for at in 0..=line.size {
+    read = reread("{line[..at]}{hidden}{line[at..]}") catch _ { "refused" }
+    expect read == if at == 0 and hidden == "\u{feff}" { "17 ÷ 5 = 3 r 2" } else { "refused" }
+  }
+}
+
 test "an exercise reads back as it's printed" (problem: Problem, quotient: Number) {
   exercise = parse("{problem} = {quotient}") catch e {
     expect match problem {
