@@ -1,7 +1,7 @@
 # Notes
 
 ## Open questions about the spec
-None.
+- **Is it worth giving up `-oFILE` and `-r2` for one more way to paste?** If an argument begins with `-` and a pasted space, as in an unquoted `503 - 278` with a plain space before the sign and a no-break one after it, `-o` is denied its file. The runtime finds the file that package.stet allows from the raw arguments, and takes that one for an unknown option. Declaring the problem as `cli.AnyText` should cure that, but an option's value could no longer be joined to its letter, and a mistyped option would be read as part of the problem.
 
 ## Rules that must always hold
 1. The working that's shown as correct is of the problem that I typed, and is exact in every step, however many digits there are, remainder included.
@@ -17,6 +17,7 @@ None.
 - Slips aren't combined. Each that's listed gives the pupil's answer by itself.
 - Only an addition may have more than two numbers, and a problem can't mix operations.
 - The signs are `+`, then `-` `−` `–`, then `x` `X` `*` `×`, and then `/` `÷` `:`. A remainder follows `r`, `rem` or `remainder`.
+- U+00A0, U+2009 and U+202F are taken wherever a plain space is, and nowhere else, so "1 250" is refused. One byte-order mark is ignored, at the very start of the problem.
 - A comma in a number has to mark thousands, so "3,5" and "0,125" are refused, even as a pupil's answer to 1,000 − 875. "1,250" is always 1250.
 - Subtraction is by decomposition, and multiplication starts with the ones digit and writes placeholder zeros.
 - Slips are listed in the catalog's order, with lapses in a single column last. That isn't an order of likelihood.

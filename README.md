@@ -19,6 +19,8 @@ Open the SVG in a browser. Carries float to the next column, and each borrowed t
     out/arithmetic 347 x 26 = 2776 --text                   # the findings, with no picture
     echo '12 * 34' | out/arithmetic - --text                # from standard input
 
+A problem may be pasted from a document, with its no-break or thin spaces. Put it in quotes if you use `-o`, which fails when an argument begins with `-` and such a space.
+
 The findings go to standard error, except with `--text`. The exit code is 2 if the problem or an option is refused, 3 if the output can't be written, and otherwise 0, even for a wrong answer. A closed pipe ends it with 141.
 
 Numbers are whole, and may be of any length. Multiplication and division take time and memory in proportion to the second number's length times the longer one's: 1,000 digits by 1,000 makes a 660 MB picture in 4 seconds, and 5,000 by 5,000 needs 3 GB of memory even with `--text`. So put the shorter factor second: 7 times a number of 10,000 digits needs 1 GB, and the other way round needs next to nothing.
@@ -43,7 +45,7 @@ The proofs cover numbers of any length. They speak of runs that finish, and don'
 
 | Proved | Where the proof stops, and tests take over |
 |-|-|
-| **Reading.** The numbers that are worked are those that were typed, in their order, and so are the pupil's answer and remainder. A well-formed line is accepted, unless it goes below zero or divides by zero. A comma is taken only where it could mark thousands. | Which characters are signs, the cutting of the line at them, the words for "remainder", which reason a refusal gives, and that the command goes on to show each line that's accepted. |
+| **Reading.** The numbers that are worked are those that were typed, in their order, and so are the pupil's answer and remainder. A well-formed line is accepted, unless it goes below zero or divides by zero. A comma is taken only where it could mark thousands. | Which characters are signs, pasted spaces and byte-order marks, the cutting of the line at them, the words for "remainder", which reason a refusal gives, and that the command goes on to show each line that's accepted. |
 | **The answer** of the correct working is exact. A division's remainder is exact too, and less than the divisor. | |
 | **Each step** of the correct working is right: a column's total, digit and carry, a borrow's before and after, a row of a multiplication, and a division's part, digit, product and leftover. | Turning those steps into captions and marks on the paper. |
 | **The verdict.** The pupil's answer is called right if it's exact, and only then. | |

@@ -2,6 +2,7 @@ import cli
 import io
 import system
 import ./lesson { Lesson }
+import ./pasting
 import ./picture { Picture }
 import ./problem
 import ./slips { Mistake }
@@ -84,7 +85,10 @@ fn main() -> u8 {
 
   claim if result == 0 { show returned _ or cli.report called }
 
-  options = cli.read<Options>("arithmetic") catch e { return cli.report(e) }
+  options = with Env = pasting.Arguments {} {
+    cli.read<Options>("arithmetic") catch e { return cli.report(e) }
+  }
+
   typed = typed_text(options.words) catch e { return stop(bad_input, "{e}") }
   exercise = problem.parse(typed) catch refusal { return stop(bad_input, refusal.message) }
   taught = Lesson(exercise)

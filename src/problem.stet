@@ -1,5 +1,6 @@
 // What the tutor types: a problem, and perhaps her pupil's answer.
 import ./number { Number, is_numeral, numeral_value }
+import ./pasting { as_typed }
 
 pub type Addends = List<Number> where it.size >= 2
 
@@ -191,8 +192,8 @@ fn parse_answer(text: Str, operation: Operation) -> Answer? {
 
 // Reads a line such as "503 - 278" or "17 / 5 = 3 r 2".
 pub fn parse(text: Str) -> Exercise {
-  spec question = text.cut('=').0
-  spec reply = (text.cut('=').1 else "").trim()
+  spec question = as_typed(text).cut('=').0
+  spec reply = (as_typed(text).cut('=').1 else "").trim()
   claim if succeeds {
     states(signs_in(question), terms_in(question), result.problem)
   }
@@ -216,7 +217,8 @@ pub fn parse(text: Str) -> Exercise {
     }
   }
 
-  (left, right) = text.cut('=')
+  line = as_typed(text)
+  (left, right) = line.cut('=')
   problem = parse_problem(left)
   typed = (right else "").trim()
   if typed == "" or typed == "?" { return Exercise { problem, pupil_answer: none } }

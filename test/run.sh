@@ -8,3 +8,8 @@ code=0
 "$PROGRAM" 7 / 0 2> err || code=$?
 test "$code" = 2
 grep -q 'divided by zero' err
+
+no_break=$(printf '\302\240')
+test "$("$PROGRAM" --text 503 "-${no_break}278")" = "503 − 278 = 225"
+"$PROGRAM" "503 -${no_break}278" -o pasted.svg
+"$PROGRAM" 503 - 278 | cmp - pasted.svg
