@@ -1,7 +1,7 @@
 // Reads the SVG back, and compares it with the Picture that it was written from.
 import ./helpers { Sample, every_attempt }
 import ./lesson { Lesson }
-import ./problem { Exercise }
+import ./problem as problems { Exercise }
 import ./script { Cell, Stroke }
 
 fn Picture.svg(self) -> Text {
@@ -121,4 +121,71 @@ test "the SVG has each word and stroke of the picture, in its place and at its t
   answer = attempts[choice % attempts.size].worked.answer()
   taught = Lesson(Exercise { problem, pupil_answer: answer })
   check_svg(taught.picture(taught.blamed().last()))
+}
+
+fn picture_of(line: Str) -> Picture {
+  taught = Lesson(problems.parse(line))
+  taught.picture(taught.blamed().first())
+}
+
+// The tags that can be seen at this time, each with the text that follows it.
+fn frame(svg: Str, time: Duration) -> Text {
+  var seen = "", groups = List<Bool>()
+  for tag in svg.split('<').list()[1..] {
+    start = if tag.contains("\"--t:") { number_after(tag, "--t:") } else { 0 }
+    is_over = tag.contains(`class="passing"`) and time.ms() >= start + number_after(tag, "--d:")
+    is_due = start <= time.ms() and not is_over
+    if is_due and not groups.has(false) { seen.add("<{tag}") }
+    if tag.starts_with("g ") { groups.push(is_due) }
+    if tag.starts_with("/g>") { _ = groups.pop() }
+  }
+
+  seen
+}
+
+// What one card shows in a frame. A square that's crossed out has a / after its figure.
+data Side { squares: Map<Cell, Text> = Map(), rings: List<Span> = [] }
+
+fn Side.new(card: Str) -> Side {
+  var side = Side {}
+  for tag in card.split('<') {
+    if tag.contains(`class="figure`) {
+      cell = square_at(number_after(tag, ` x="`), number_after(tag, ` y="`))
+      side.squares[cell] = words_in("<{tag}")
+    } else if tag.contains(`class="line cross"`) {
+      x = number_after(tag, ` d="M`)
+      side.squares[square_at(x, number_after(tag, " d=\"M{x} "))].add("/")
+    } else if tag.contains(`class="disputed"`) {
+      (x, y) = (number_after(tag, ` x="`), number_after(tag, ` y="`))
+      (first, last) = (square_at(x, y), square_at(x + number_after(tag, ` width="`), y))
+      side.rings.push(Span { left: first.x, right: last.x, y: first.y })
+    }
+  }
+
+  side.rings.sort_by(ring => (ring.y, ring.left, ring.right))
+  side
+}
+
+fn Side.inside(self, ring: Span) -> Text {
+  cells = List.filled_by(ring.right - ring.left + 1, at => Cell { x: ring.left + at, y: ring.y })
+  cells.map(cell => "{@squares.get(cell) else ""}").join(" ")
+}
+
+fn Side.ringed(self) -> List<Text> { @rings.map(ring => @inside(ring)) }
+
+// The correct side, and then the pupil's.
+fn sides(svg: Str, time: Duration) -> List<Side> {
+  frame(svg, time).split_text(`<g class="pupil"`).map(card => Side(card))
+}
+
+test "digits that end up the same on both sides aren't left ringed" {
+  expect sides(picture_of("503 - 278 = 325").svg(), 1h).map(side => side.ringed())
+    == [["4", "10/"], ["", "9"]]
+  for side in sides(picture_of("3004 - 1678 = 1436").svg(), 1h) {
+    expect not side.rings.is_empty() and not side.ringed().has("2") and not side.ringed().has("14")
+  }
+
+  // The rings were on the 2 and the 6 of the problem itself.
+  last = frame(picture_of("105 x 26 = 230").svg(), 1h)
+  expect not last.contains(`class="disputed"`) and not last.contains("red rings")
 }
