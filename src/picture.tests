@@ -112,14 +112,18 @@ fn check_svg(drawn: Picture) {
     == if drawn.parting is some(parted) { [(parted.times.pause_start.ms(), 5000)] } else { [] }
 }
 
+fn lesson_on(sample: Sample, choice: u8) -> Lesson {
+  problem = sample.problem()
+  attempts = every_attempt(problem)
+  answer = attempts[choice % attempts.size].worked.answer()
+  Lesson(Exercise { problem, pupil_answer: answer })
+}
+
 test "the SVG has each word and stroke of the picture, in its place and at its time" (
   sample: Sample,
   choice: u8,
 ) {
-  problem = sample.problem()
-  attempts = every_attempt(problem)
-  answer = attempts[choice % attempts.size].worked.answer()
-  taught = Lesson(Exercise { problem, pupil_answer: answer })
+  taught = lesson_on(sample, choice)
   check_svg(taught.picture(taught.blamed().last()))
 }
 
@@ -188,4 +192,32 @@ test "digits that end up the same on both sides aren't left ringed" {
   // The rings were on the 2 and the 6 of the problem itself.
   last = frame(picture_of("105 x 26 = 230").svg(), 1h)
   expect not last.contains(`class="disputed"`) and not last.contains("red rings")
+}
+
+// A picture for each slip that's blamed for one of the answers that a pupil might get.
+fn replays(sample: Sample, choice: u8) -> List<Picture> {
+  taught = lesson_on(sample, choice)
+  taught.blamed().map(mistake => taught.picture(mistake))
+}
+
+test "every ring stays from the pause to the end, and then only where the sides differ" (
+  sample: Sample,
+  choice: u8,
+) {
+  for drawn in replays(sample, choice) {
+    parted = drawn.parting else panic("a replay parts")
+    (svg, times) = (drawn.svg(), parted.times)
+    all = parted.squares.sorted_by(ring => (ring.y, ring.left, ring.right))
+    expect sides(svg, times.pause_start - 1ms).all(side => side.rings.is_empty())
+    for time in [times.pause_start, times.end - 1ms] {
+      expect sides(svg, time).map(side => side.rings) == [all, all]
+    }
+
+    for time in [times.end, times.end + 1h] {
+      both = sides(svg, time)
+      differing = all.filter(ring => both[0].inside(ring) != both[1].inside(ring))
+      expect both.map(side => side.rings) == [differing, differing]
+      expect frame(svg, time).contains("red rings") == (differing.size > 0)
+    }
+  }
 }
