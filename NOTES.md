@@ -2,6 +2,7 @@
 
 ## Open questions about the spec
 - **Is it worth giving up `-oFILE` and `-r2` for one more way to paste?** If an argument begins with `-` and a pasted space, as in an unquoted `503 - 278` with a plain space before the sign and a no-break one after it, `-o` is denied its file. The runtime finds the file that package.stet allows from the raw arguments, and takes that one for an unknown option. Declaring the problem as `cli.AnyText` should cure that, but an option's value could no longer be joined to its letter, and a mistyped option would be read as part of the problem.
+- **Does a pale placeholder 0 "look the same" as a 0 in pencil?** It's taken to, since a pupil would read the same digit on both sides. So 45 × 26 = 360 ends with no ring. Nor do ruled lines or the answer's box keep a ring.
 
 ## Rules that must always hold
 1. The working that's shown as correct is of the problem that I typed, and is exact in every step, however many digits there are, remainder included.
@@ -33,4 +34,5 @@
 - If the answer is right, or no slip fits, only the correct working is drawn, with the verdict under it.
 - Two steps differ if they use different digits, even if they write the same. Then the digits that they use are ringed.
 - After the pause, which lasts 5 seconds, the pupil's working finishes first, and then the correct one.
+- Once both have finished, a ring goes if its squares have the same figures and crossing out on both sides. If none is left, the line about red rings isn't shown.
 - In long division, each product and each subtraction is one step, with no carries or borrows shown.

@@ -110,6 +110,7 @@ pub fn Lesson.picture(self, replayed: Mistake?) -> Picture {
   at = parting.first_difference(paper, replay) else panic("different answers are drawn differently")
   times = timeline.side_by_side(paper, replay, at)
   squares = parting.disputed(paper.beats[at], replay.beats[at])
+  lasting = parting.still_disputed(squares, paper, replay)
   panels: List<Panel> = [
     Panel { role: :correct, heading, paper, starts: times.correct },
     Panel {
@@ -119,7 +120,7 @@ pub fn Lesson.picture(self, replayed: Mistake?) -> Picture {
       starts: times.pupil,
     },
   ]
-  Picture { title, panels, parting: Parting { squares, times }, findings: @findings() }
+  Picture { title, panels, parting: Parting { squares, lasting, times }, findings: @findings() }
 }
 
 // The panels are played by the parting's times, which pause after the first beat that differs.

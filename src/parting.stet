@@ -28,14 +28,38 @@ pub fn disputed(a: Beat, b: Beat) -> List<Span> {
   Set.of(differing.map(stroke => stroke.span())).keys()
 }
 
+// Of these spans, those with a square that isn't the same on the two finished papers.
+pub fn still_disputed(spans: [Span], a: Script, b: Script) -> List<Span> {
+  ringed = Set.of(spans.flat_map(span => cells(span)))
+  differing = Set.of(in_only_one(marks(a, ringed), marks(b, ringed)).map(((cell, _)) => cell))
+  spans.filter(span => cells(span).any(cell => differing.has(cell)))
+}
+
+// What a reader finds in a square, whenever and in whatever ink it was put there.
+type Mark = figure(Text) | crossing_out
+
+fn marks(paper: Script, among: Set<Cell>) -> List<(Cell, Mark)> {
+  var found = List<(Cell, Mark)>()
+  for beat in paper.beats {
+    for stroke in beat.strokes {
+      match stroke {
+        :write(figure) if among.has(figure.cell) => found.push((figure.cell, :figure(figure.text)))
+        :cross_out(cell, _) if among.has(cell) => found.push((cell, :crossing_out))
+        else => {}
+      }
+    }
+  }
+
+  found
+}
+
+fn cells(span: Span) -> List<Cell> {
+  List.filled_by(span.right - span.left + 1, at => Cell { x: span.left + at, y: span.y })
+}
+
 // One square at a time.
 fn highlighted(beat: Beat) -> List<Span> {
-  beat.focus.flat_map(
-    span => List.filled_by(
-      span.right - span.left + 1,
-      at => Cell { x: span.left + at, y: span.y }.span(),
-    )
-  )
+  beat.focus.flat_map(span => cells(span)).map(cell => cell.span())
 }
 
 fn in_only_one<T: Key + Copy>(a: [T], b: [T]) -> List<T> {

@@ -12,8 +12,9 @@ pub type Role = correct | pupil
 pub data Panel { role: Role, heading: Text, paper: Script, starts: List<Duration> }
   where starts.size == paper.beats.size
 
-// Where and when two workings part.
-pub data Parting { squares: List<Span>, times: timeline.Comparison }
+// Where and when two workings part. All of `squares` are ringed from the pause, and those in
+// `lasting` stay ringed once both workings have finished.
+pub data Parting { squares: List<Span>, lasting: List<Span>, times: timeline.Comparison }
 
 pub data Picture {
   title: Text,
@@ -98,10 +99,7 @@ fn Card.write(self, panel: Panel, parting: Parting?, x: Int, y: Int, put: fn(Htm
     put(drawing.timed(patches, panel.starts[at], panel.starts.get(at + 1)))
   }
 
-  if parting is some(parted) {
-    rings = parted.squares.map(span => drawing.patch(span, "disputed"))
-    put(drawing.timed(rings, parted.times.pause_start, none))
-  }
+  if parting is some(parted) { put(parted.rings()) }
 
   for at, beat in panel.paper.beats {
     var now = panel.starts[at] + timeline.lead_in
@@ -114,18 +112,33 @@ fn Card.write(self, panel: Panel, parting: Parting?, x: Int, y: Int, put: fn(Htm
   put("</g></g>")
 }
 
+fn Parting.rings(self) -> Html {
+  lasting = Set.of(@lasting)
+  rings = @squares.map(span => {
+    ring = drawing.patch(span, "disputed")
+    if lasting.has(span) { ring } else { drawing.timed([ring], @times.pause_start, @times.end) }
+  })
+
+  drawing.timed(rings, @times.pause_start, none)
+}
+
 // A line above the cards that says what to watch.
-fn commentary(times: timeline.Comparison, y: Int) -> List<Html> {
+fn commentary(parted: Parting, y: Int) -> List<Html> {
+  times = parted.times
   banner: Html = """
     <g transform="translate({margin} {y})"><rect class="banner" width="260" height="30" rx="15"/><path class="heading" d="M18 8h5v14h-5zM27 8h5v14h-5z"/><text class="heading" x="44" y="21">This is where they part</text></g>
     """
-  [
+  var lines: List<Html> = [
     remark("Watch for where the two workings part.", y, 0s, times.pause_start),
     drawing.timed([banner], times.pause_start, times.pause_end),
     remark("The pupil goes on…", y, times.pause_end, times.pupil_end),
     remark("…and this is how it should go.", y, times.pupil_end, times.end),
-    remark("The red rings mark where they parted.", y, times.end, none),
   ]
+  if not parted.lasting.is_empty() {
+    lines.push(remark("The red rings mark where they parted.", y, times.end, none))
+  }
+
+  lines
 }
 
 fn remark(words: Text, y: Int, start: Duration, end: Duration?) -> Html {
@@ -166,7 +179,7 @@ pub fn Picture.write(self, add: fn([u8]) fails io.Error) {
       """,
     add,
   )
-  if @parting is some(parted) { put_line("{commentary(parted.times, toolbar_top)}", add) }
+  if @parting is some(parted) { put_line("{commentary(parted, toolbar_top)}", add) }
   for at, panel in @panels {
     card.write(
       panel,
