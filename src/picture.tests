@@ -221,3 +221,9 @@ test "every ring stays from the pause to the end, and then only where the sides 
     }
   }
 }
+
+test "the first frame doesn't give the slip away" {
+  first = frame(picture_of("503 - 278 = 325").svg(), 0s)
+  expect not first.contains("zero-becomes-nine") and not first.contains("nines-for-free")
+  expect words_in(first).contains(unspaced("The pupil's working"))
+}
