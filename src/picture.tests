@@ -227,3 +227,37 @@ test "the first frame doesn't give the slip away" {
   expect not first.contains("zero-becomes-nine") and not first.contains("nines-for-free")
   expect words_in(first).contains(unspaced("The pupil's working"))
 }
+
+// What the headings of the pupil's card say in a frame.
+fn pupils_heading(seen: Str) -> Text {
+  card = seen.cut_text(`<g class="pupil"`).1 else panic("there's no pupil's card")
+  headings = card.split('<').filter(tag => tag.starts_with(`text class="heading"`))
+  headings.map(tag => words_in("<{tag}")).join("")
+}
+
+test "no slip is named or described until the pause begins, and then all are" (
+  sample: Sample,
+  choice: u8,
+) {
+  taught = lesson_on(sample, choice)
+  for drawn in replays(sample, choice) {
+    (svg, times) = (drawn.svg(), drawn.parting?.times else panic("a replay parts"))
+    for time in [0s, times.pause_start - 1ms, times.pause_start, times.pause_end, times.end + 1h] {
+      seen = frame(svg, time)
+      (words, is_told) = (words_in(seen), time >= times.pause_start)
+      expect pupils_heading(seen)
+        == unspaced(if is_told { drawn.panels[1].heading } else { "The pupil's working" })
+      expect words.contains(unspaced("The correct working"))
+      expect words.contains(unspaced(drawn.findings[0]))
+      for mistake in taught.blamed() {
+        expect words.contains(mistake.slip.label()) == is_told
+        expect words.contains(unspaced(mistake.slip.description)) == is_told
+      }
+    }
+  }
+}
+
+test "a picture with no replay has its findings from the start" (sample: Sample, choice: u8) {
+  drawn = lesson_on(sample, choice).picture(none)
+  expect words_in(frame(drawn.svg(), 0s)).contains(unspaced(drawn.findings.join("")))
+}
