@@ -32,6 +32,7 @@
 - In column-by-column, the shorter number's first digit is used again once it runs out. In loses-leftovers and ignores-remainders, the quotient's first digit is found as usual.
 - each-digit-alone and each-digit-no-remainder give no answer when the divisor has more than one digit. Their replays show every digit being divided, and say when a leftover is lost and cross it out. As in any division, the quotient's leading zeros aren't written.
 - If the answer is right, or no slip fits, only the correct working is drawn, with the verdict under it.
+- Until the pause begins, the pupil's side is headed "The pupil's working", and the list of slips is hidden. The verdict above that list is shown from the start.
 - Two steps differ if they use different digits, even if they write the same. Then the digits that they use are ringed.
 - After the pause, which lasts 5 seconds, the pupil's working finishes first, and then the correct one.
 - Once both have finished, a ring goes if its squares have the same figures and crossing out on both sides. If none is left, the line about red rings isn't shown.

@@ -20,7 +20,7 @@ pub data Picture {
   title: Text,
   panels: List<Panel>,
   parting: Parting? = none,
-  findings: List<Text>,
+  findings: List<Text>,  // the verdict, and then a line for each slip
 }
 
 const style: Html = embed "style.html"
@@ -75,14 +75,27 @@ fn Card.width(self) -> Int { @columns * square }
 fn Card.paper_height(self) -> Int { (@bounds.rows() + 1) * square }
 fn Card.height(self) -> Int { @paper_top + @paper_height() }
 
+fn Card.heading(self, words: Str) -> List<Html> {
+  Font.heading.draw(Font.heading.wrap(words, @width() - 2 * padding), padding, 7)
+}
+
+// The pupil is asked to watch for the slip, so her heading doesn't name it until the pause.
+fn Card.headings(self, panel: Panel, parting: Parting?) -> Html {
+  named = @heading(panel.heading)
+  (:pupil, some(pause)) = (panel.role, parting?.times.pause_start) else return "{named}"
+  """
+    {drawing.timed(@heading("The pupil's working"), 0s, pause)}
+    {drawing.timed(named, pause, none)}
+    """
+}
+
 // The page is written a piece at a time, since a long working makes a very large one.
 fn Card.write(self, panel: Panel, parting: Parting?, x: Int, y: Int, put: fn(Html) fails io.Error) {
-  heading = Font.heading.wrap(panel.heading, @width() - 2 * padding)
   put("""
     <g class="{panel.role.name}" transform="translate({x} {y})">
     <rect class="card" width="{@width()}" height="{@height()}"/>
     <rect class="tab" width="{@width()}" height="{@tab_height}"/>
-    {Font.heading.draw(heading, padding, 7)}
+    {@headings(panel, parting)}
     <g transform="translate(0 {@paper_top})"><rect fill="url(#grid)" width="{@width()}" height="{@paper_height()}"/></g>
     """)
   for at, beat in panel.paper.beats {
@@ -155,6 +168,14 @@ fn buttons(right: Int, y: Int) -> Html {
     """
 }
 
+// `lines` has the findings, wrapped to `width`. In a replay, the list of slips waits for the pause.
+fn Picture.draw_findings(self, lines: [Text], width: Int, top: Int) -> List<Html> {
+  drawn = Font.words.draw(lines, margin, top)
+  parted = @parting else return drawn
+  verdict_lines = Font.words.wrap(@findings[0], width).size
+  drawn[..verdict_lines] + [drawing.timed(drawn[verdict_lines..], parted.times.pause_start, none)]
+}
+
 pub fn Picture.write(self, add: fn([u8]) fails io.Error) {
   card = Card(@panels)
   inner_width = @panels.size * (card.width() + margin) - margin
@@ -174,7 +195,7 @@ pub fn Picture.write(self, add: fn([u8]) fails io.Error) {
       {style}<pattern id="grid" width="{square}" height="{square}" patternUnits="userSpaceOnUse"><path class="grid" d="M0 {square}V0H{square}V{square}z"/></pattern>
       <rect class="desk" width="{width}" height="{height}"/>
       {Font.title.draw(title, margin, margin)}
-      {Font.words.draw(findings, margin, findings_top)}
+      {@draw_findings(findings, inner_width, findings_top)}
       {buttons(width - margin, toolbar_top)}
       """,
     add,
