@@ -155,6 +155,19 @@ test "a replayed lapse's heading says which lapse it is" with scenarios {
   })
 }
 
+test "a lapse in a late row is listed, and can be drawn" with scenarios {
+  with_tool(() => {
+    line = "15 x 3000000000000000000000000000003 = 35000000000000000000000000000045"
+    listed = run_command("{line} --text").stdout
+    expect listed.lines() == [
+      "15 × 3000000000000000000000000000003 = 45000000000000000000000000000045",
+      "The pupil's answer, 35000000000000000000000000000045, is wrong. This slip gives it:",
+      "1. forgets-carries, once, in column 31 from the right of row 31: Writes a column's last digit, but doesn't carry the rest.",
+    ]
+    expect run_command("{line} -o late.svg") == CommandResult { stderr: listed }
+  })
+}
+
 test "with no slip to blame, only the correct working is drawn" with scenarios {
   with_tool(() => {
     drawn = run_command(each("503 - 278", "503 - 278 = 225", "503 - 278 = 7")).stdout
