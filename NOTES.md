@@ -11,6 +11,8 @@
 4. A right answer is never called wrong or blamed on a slip, and a wrong one is never called right.
 5. The digits and captions in the picture are those of the working, and no digit is written over another. The pupil's working is that of the slip which its heading names.
 6. The animation pauses at the first step where the two workings differ, and not before.
+7. Every listed slip can be replayed, and ends in her answer.
+8. A new slip takes nothing away: every problem that was accepted keeps its answer and its old slips, in their order.
 
 ## Other rules that a user would notice
 - Numbers are whole. A subtraction that would go below zero is refused.

@@ -11,7 +11,7 @@ Build it with `stet release -o out/arithmetic`, and then:
     1. zero-becomes-nine: Borrows from a 0 by making it 9, and goes no further left.
     2. nines-for-free: Borrows across zeros, but doesn't reduce the digit beyond them.
 
-Open the SVG in a browser. Carries float to the next column, and each borrowed ten is a rod that breaks into cubes. It plays once, and has buttons to pause and to replay.
+Open the SVG in a browser. Carries float to the next column, and each borrowed ten is a rod that breaks into cubes. The slip isn't named until the pause, when red rings mark where the workings part. At the end, a ring stays only if its squares still differ. It plays once, and has buttons to pause and to replay.
 
     out/arithmetic 958 + 67 + 1,200 > sum.svg               # only the correct working
     out/arithmetic 4239 / 7 = 65 r 4 -o division.svg        # an answer with a remainder
@@ -41,7 +41,7 @@ Numbers are whole, and may be of any length. Multiplication and division take ti
 Each is tried as a habit, made at every chance, except that only adds-rows-without-carries and never-carries spoil a multiplication's final addition. forgets-carries and forgets-to-reduce are also tried as a lapse in a single column.
 
 ## How sure it is
-The proofs cover numbers of any length. They speak of runs that finish, and don't rule out a failed check or running out of memory.
+The proofs cover numbers of any length. They don't rule out running out of memory. Apart from the one on replays, they speak of runs that finish, and don't rule out a failed check.
 
 | Proved | Where the proof stops, and tests take over |
 |-|-|
@@ -50,15 +50,17 @@ The proofs cover numbers of any length. They speak of runs that finish, and don'
 | **Each step** of the correct working is right: a column's total, digit and carry, a borrow's before and after, a row of a multiplication, and a division's part, digit, product and leftover. | Turning those steps into captions and marks on the paper. |
 | **The verdict.** The pupil's answer is called right if it's exact, and only then. | |
 | **The blame.** A slip is blamed only if working the problem with it gives the pupil's answer, remainder included. Every habit that gives her wrong answer is listed. So is every lapse in one column, unless its slip as a habit makes the very same working. Nothing is listed twice. | These go by the program's own replay of a slip. That the replay does what the slip's description says is only tested, as is the order of the list. |
+| **The replay.** Working the problem with any blamed slip or lapse comes to an end, fails no check, and gives the pupil's answer. | That narrating and drawing that working fail no check. |
 | **What's printed** is the problem and its exact answer in decimal, then the verdict, then a numbered line for each blamed slip. With `--text`, nothing else goes to standard output. | The signs that are printed, the words that place a lapse in its column, and the rest of the wording. |
-| **What's drawn** is the script of the correct working, and beside it that of the blamed slip which was asked for, headed as it is in the list. | Making a script from a working, and writing it as SVG to the right file. |
-| **The pause** lasts 5 seconds, and begins as the first step ends in which the two scripts say, highlight or draw different things. They keep in step until then, and neither starts a step during it. | That a step's strokes fit in its time, that the SVG has these times, and which squares are ringed. |
+| **What's drawn** is the script of the correct working, and beside it that of the blamed slip which was asked for, headed as it is in the list. | Making a script from a working, writing it as SVG to the right file, and holding back that heading and the list until the pause. |
+| **The pause** lasts 5 seconds, and begins as the first step ends in which the two scripts say, highlight or draw different things. They keep in step until then, and neither starts a step during it. | That a step's strokes fit in its time, that the SVG has these times, and which squares are ringed, at the pause and at the end. |
 
 **How the rest is tested,** mostly on generated problems with numbers of up to six digits, and on a few longer ones:
 - Each slip, and the whole list of blame, is compared with a [model](src/model.tests) that shares no code with the written methods. It was written from the same descriptions, and not from real pupils' work.
 - For the correct working and for each mistake, [the finished paper](src/paper.tests) has every digit of the working in its square, with no other digit, and none written over another.
 - [Each caption](src/captions.tests) speaks of the highlighted digits, says what's then written, and has its sums right, apart from the slip that it acts out.
-- [The SVG is read back](src/picture.tests), and has each word and stroke of the script, in its place and at its time.
+- [The SVG is read back](src/picture.tests), and has each word and stroke of the script, in its place and at its time. Its frames have the right rings, headings and list, before the pause, during it and at the end.
+- [Every habit and lapse is replayed](src/lesson.tests) and narrated, in problems with 42 rows or columns too.
 - [A script](test/pictures.py) compares the built program's answers with Python's, on up to 100,000 digits. [Another](test/speed.py) checks that finding many lapses takes about as long as finding none.
 
 **Checked on every run:** indexes and overflow, and that a replayed slip parts from the correct working somewhere. A failed check ends the program with code 101.

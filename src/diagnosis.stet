@@ -29,6 +29,8 @@ fn is_listed_as_habit(problem: Problem, lapse: Mistake, habits: [Mistake]) -> Bo
 pub fn judge(problem: Problem, correct: Working, pupil: Answer) -> Verdict {
   proved require is_exact(problem, correct.answer()) and correct.is_right(problem)
   claim (result is :right) == is_exact(problem, pupil)
+
+  // `mistaken` is proved to end and never to panic, so it returns unless memory runs out.
   claim if result is :wrong(blamed) {
     every mistake in blamed {
       if working.mistaken(problem, mistake) returns made {

@@ -66,6 +66,17 @@ pub fn Lesson.blamed(self) -> List<Mistake> {
   if @verdict is some(:wrong(mistakes)) { mistakes } else { [] }
 }
 
+// Every blamed mistake can be worked to the end, and gives the pupil's answer.
+fn Lesson.replay(self, mistake: Mistake) -> Working {
+  proved require @blamed().has(mistake)
+  claim never panics
+  claim terminates
+  claim result.answer() == @exercise.pupil_answer
+  claim working.mistaken(@exercise.problem, mistake) == result
+
+  working.mistaken(@exercise.problem, mistake) else panic("a blamed mistake has a working")
+}
+
 // Shows the correct working, beside that of one of the blamed mistakes if it's given.
 pub fn Lesson.picture(self, replayed: Mistake?) -> Picture {
   proved require if replayed is some(mistake) { @blamed().has(mistake) }
@@ -105,8 +116,7 @@ pub fn Lesson.picture(self, replayed: Mistake?) -> Picture {
     }
   }
 
-  mistaken = working.mistaken(problem, mistake) else panic("a blamed mistake has a working")
-  replay = narration.narrate(problem, mistaken, mistake.slip)
+  replay = narration.narrate(problem, @replay(mistake), mistake.slip)
   at = parting.first_difference(paper, replay) else panic("different answers are drawn differently")
   times = timeline.side_by_side(paper, replay, at)
   squares = parting.disputed(paper.beats[at], replay.beats[at])

@@ -128,8 +128,12 @@ fn pass_down(edit tops: List<Int>, place: Size, lender: Size, slip: Slip?) -> Li
     are_right(result, old tops, place)
   }
 
+  claim every at in 0..tops.size { may_gain(tops[at] - (old tops)[at], at, place, lender) }
+
   var borrows = List<Borrow>()
   for to in reverse place..lender {
+    invariant every at in 0..tops.size { may_gain(tops[at] - (old tops)[at], at, to, lender) }
+
     // Breaking a ten moves value between columns, and never changes the top number's worth.
     invariant if slip is none {
       worth(tops) == worth(old tops)
@@ -188,6 +192,11 @@ fn subtract_column(edit tops: List<Int>, place: Size, bottom: Digit, slip: Slip?
       and tops == rewritten(old tops, column.borrows).with_item_at(place, column.written)
   }
 
+  // No slip takes a column below 0, or leaves it above 10.
+  claim if (every top in old tops { 0 <= top <= 10 }) and result is not none {
+    every top in tops { 0 <= top <= 10 }
+  }
+
   var borrows = List<Borrow>()
   if tops[place] < bottom {
     if instead_of_borrowing(tops[place], bottom, slip) is some(written) {
@@ -228,6 +237,7 @@ pub fn work(top: Number, bottom: Number, mistake: Mistake? = none) -> Working? {
   prove tops == row
   for place in 0..width {
     invariant columns.size == place
+    invariant every amount in tops { 0 <= amount <= 10 }
     invariant if mistake is none { tops == worked(row, columns) }
     invariant if mistake is none {
       every at, column in columns {
@@ -269,6 +279,12 @@ pub fn work(top: Number, bottom: Number, mistake: Mistake? = none) -> Working? {
 // What a column gains once a ten has been passed down from `lender` as far as `reached`.
 spec fn passed_down(place: Int, reached: Int, lender: Int) -> Int {
   (if reached <= place < lender { 10 } else { 0 }) - (if reached < place <= lender { 1 } else { 0 })
+}
+
+// The same with any slip, which may leave a column that lent as it was.
+spec fn may_gain(gain: Int, place: Int, reached: Int, lender: Int) -> Bool {
+  due = passed_down(place, reached, lender)
+  gain == due or (reached < place <= lender and gain == due + 1)
 }
 
 proof fn nothing_to_borrow(tops: [Int], bottoms: [Int], place: Int) {

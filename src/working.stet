@@ -61,6 +61,8 @@ pub fn correct(problem: Problem) -> Working {
 
 // Numbers that are lined up on the left are worked as if the shorter ones ended in zeros.
 fn as_lined_up(numbers: [Number], slip: Slip) -> List<Number> {
+  require numbers.size > 0
+
   if slip is not :lines_up_left { return copy numbers }
   width = numbers.map(each => each.width()).max() else panic("a problem has numbers")
   numbers.map(each => each.shifted(width - each.width()))
@@ -77,6 +79,10 @@ fn applies_to(slip: Slip, problem: Problem) -> Bool {
 // The working of a pupil who makes this mistake. Returns none if it's a slip of
 // another kind of problem, or if it leaves her stuck, with nothing to borrow from.
 pub fn mistaken(problem: Problem, mistake: Mistake) -> Working? {
+  require problem.refusal() is none
+  claim never panics
+  claim terminates
+
   slip = mistake.slip
   if not applies_to(slip, problem) { return none }
 
