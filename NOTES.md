@@ -1,8 +1,7 @@
 # Notes
 
 ## Open questions about the spec
-- **Is it worth giving up `-oFILE` and `-r2` for one more way to paste?** If an argument begins with `-` and a pasted space, as in an unquoted `503 - 278` with a plain space before the sign and a no-break one after it, `-o` is denied its file. The runtime finds the file that package.stet allows from the raw arguments, and takes that one for an unknown option. Declaring the problem as `cli.AnyText` should cure that, but an option's value could no longer be joined to its letter, and a mistyped option would be read as part of the problem.
-- **Does a pale placeholder 0 "look the same" as a 0 in pencil?** It's taken to, since a pupil would read the same digit on both sides. So 45 × 26 = 360 ends with no ring. Nor do ruled lines or the answer's box keep a ring.
+- **May `-o` name the sheet itself?** The ticket says that `-o` works as today, but the picture would replace the page that I typed in. It's refused, with exit code 2.
 
 ## Rules that must always hold
 1. The working that's shown as correct is of the problem that I typed, and is exact in every step, however many digits there are, remainder included.
@@ -13,6 +12,9 @@
 6. The animation pauses at the first step where the two workings differ, and not before.
 7. Every listed slip can be replayed, and ends in her answer.
 8. A new slip takes nothing away: every problem that was accepted keeps its answer and its old slips, in their order.
+9. Each problem gets the same answer, verdict and slips on a sheet as alone.
+10. Shuffling a sheet never changes the slips' ranking or counts.
+11. When I add the suggested problem with either answer, it's for that slip and against the other.
 
 ## Other rules that a user would notice
 - Numbers are whole. A subtraction that would go below zero is refused.
@@ -37,5 +39,13 @@
 - Until the pause begins, the pupil's side is headed "The pupil's working", and the list of slips is hidden. The verdict above that list is shown from the start.
 - Two steps differ if they use different digits, even if they write the same. Then the digits that they use are ringed.
 - After the pause, which lasts 5 seconds, the pupil's working finishes first, and then the correct one.
-- Once both have finished, a ring goes if its squares have the same figures and crossing out on both sides. If none is left, the line about red rings isn't shown.
+- Once both have finished, a ring goes if its squares have the same figures and crossing out on both sides. A placeholder 0 differs from a pencil 0, so 45 × 26 = 360 keeps its ring. Ruled lines and the answer's box don't keep one. If none is left, the line about red rings isn't shown.
 - In long division, each product and each subtraction is one step, with no carries or borrows shown.
+- An option's value may be joined to its letter, as in `-oFILE` and `-r2`. The price is that a pasted problem may need quotes, if it's used with `-o`.
+- Each line of a sheet is read as a problem is alone, so any line may begin with a byte-order mark. Tabs and pasted spaces count as spaces, in a blank line and before a `#`. A `#` after a problem isn't a comment.
+- A sheet's first bad line refuses all of it, and is named by its number in the file. A sheet with no problems is refused too.
+- A problem is for each slip that it lists, as a habit or a lapse, and counts once. Any other answered problem is against a slip whose habit would give a wrong answer there.
+- Slips with a problem for them are ranked by most for, then fewest against, then the catalog's order.
+- A twin of the first slip has the same problems for it, and as many against. A problem is suggested for the highest-ranked twin alone, unless no problem of two numbers, of up to four digits, tells them apart and isn't on the sheet.
+- The suggested problem has the operation of the first problem for the twins, and numbers that are as short as they can be. An unanswered problem counts as being on the sheet, and 12 × 5 isn't the same problem as 5 × 12.
+- A sheet's picture is that of the first problem for the chosen slip, replaying that slip's first entry in its list. With no slip ranked, it's that of the first wrong problem, or else the first. `--replay` beyond the ranking's end is refused, even with `--text`.
