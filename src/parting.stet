@@ -35,15 +35,17 @@ pub fn still_disputed(spans: [Span], a: Script, b: Script) -> List<Span> {
   spans.filter(span => cells(span).any(cell => differing.has(cell)))
 }
 
-// What a reader finds in a square, whenever and in whatever ink it was put there.
-type Mark = figure(Text) | crossing_out
+// What a reader finds in a square, whenever it was put there. Its ink counts only in that a
+// placeholder 0 differs from a 0 that was worked out.
+type Mark = figure(text: Text, is_placeholder: Bool) | crossing_out
 
 fn marks(paper: Script, among: Set<Cell>) -> List<(Cell, Mark)> {
   var found = List<(Cell, Mark)>()
   for beat in paper.beats {
     for stroke in beat.strokes {
       match stroke {
-        :write(figure) if among.has(figure.cell) => found.push((figure.cell, :figure(figure.text)))
+        :write(figure) if among.has(figure.cell) =>
+          found.push((figure.cell, :figure(figure.text, figure.ink is :placeholder)))
         :cross_out(cell, _) if among.has(cell) => found.push((cell, :crossing_out))
         else => {}
       }

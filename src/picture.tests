@@ -147,7 +147,8 @@ fn frame(svg: Str, time: Duration) -> Text {
   seen
 }
 
-// What one card shows in a frame. A square that's crossed out has a / after its figure.
+// What one card shows in a frame. A square that's crossed out has a / after its figure, and a
+// placeholder is in parentheses.
 data Side { squares: Map<Cell, Text> = Map(), rings: List<Span> = [] }
 
 fn Side.new(card: Str) -> Side {
@@ -155,7 +156,8 @@ fn Side.new(card: Str) -> Side {
   for tag in card.split('<') {
     if tag.contains(`class="figure`) {
       cell = square_at(number_after(tag, ` x="`), number_after(tag, ` y="`))
-      side.squares[cell] = words_in("<{tag}")
+      figure = words_in("<{tag}")
+      side.squares[cell] = if tag.contains("placeholder") { "({figure})" } else { figure }
     } else if tag.contains(`class="line cross"`) {
       x = number_after(tag, ` d="M`)
       side.squares[square_at(x, number_after(tag, " d=\"M{x} "))].add("/")
@@ -192,6 +194,12 @@ test "digits that end up the same on both sides aren't left ringed" {
   // The rings were on the 2 and the 6 of the problem itself.
   last = frame(picture_of("105 x 26 = 230").svg(), 1h)
   expect not last.contains(`class="disputed"`) and not last.contains("red rings")
+}
+
+test "a placeholder 0 stays ringed where the pupil has a 0 in pencil" {
+  svg = picture_of("45 x 26 = 360").svg()
+  expect sides(svg, 1h).map(side => side.ringed()) == [["(0)"], ["0"]]
+  expect frame(svg, 1h).contains("red rings")
 }
 
 // A picture for each slip that's blamed for one of the answers that a pupil might get.
