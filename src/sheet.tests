@@ -1,0 +1,33 @@
+import ./helpers { Sample }
+
+fn problems_in(text: Str) -> List<Text> { parse(text).map(exercise => "{exercise.problem}") }
+
+test "operations may vary, and a repeat is kept" {
+  expect problems_in("1 + 2\n7 / 2 = 3 r 1\n1 + 2") == ["1 + 2", "7 ÷ 2", "1 + 2"]
+}
+
+test "blank lines and comments are skipped, whatever spaces they begin with" {
+  spaces = each("", "  ", "\t", "\u{a0}", " \u{2009}\u{202f}")
+  expect problems_in("{spaces}\n{spaces}# 5 / 0\n1 + 2\n{spaces}#\n{spaces}") == ["1 + 2"]
+}
+
+test "a sheet from Windows is taken, whatever its first line is" {
+  first = each("", "\r\n", "# Page 1\r\n")
+  expect problems_in("\u{feff}{first}1 + 2 = 3\r\n\r\n3 x 4\r\n") == ["1 + 2", "3 × 4"]
+}
+
+test "the first bad line is named, counting those that were skipped" {
+  expect parse("# Page 3\n52 - 17 = 45\n\n17 - 52 = 35\n5 / 0\n") fails :bad_line(4, :below_zero)
+  expect parse("1 + 2 = 3 # neat") fails :bad_line(1, :bad_answer)
+  expect parse("1 + 2\r\n-\r\n") fails :bad_line(2, :bad_number)
+}
+
+test "a sheet needs a problem" {
+  expect parse(each("", "\u{feff}", "\n \n", "# Page 4\n\n")) fails :no_problems
+}
+
+test "each line is read as it is alone" (first: Sample, rest: List<Sample>, answer: u16) {
+  lines = ["{first.problem()} = {answer}"] + rest.map(sample => "{sample.problem()}")
+  expect parse(lines.join(each("\n", "\r\n", "\n\n# Next\n")))
+    == lines.map(line => problem.parse(line))
+}
