@@ -10,7 +10,11 @@ import ./timeline
 import ./working { Working, is_exact }
 
 // There's a verdict if the exercise has a pupil's answer.
-pub type Lesson { pub readonly exercise: Exercise, correct: Working, verdict: Verdict? }
+pub type Lesson {
+  pub readonly exercise: Exercise,
+  pub readonly correct: Working,
+  pub readonly verdict: Verdict?,
+}
   claim @correct.is_right(@exercise.problem) and is_exact(@exercise.problem, @correct.answer())
   claim match (@exercise.pupil_answer, @verdict) {
     (some(pupil), some(verdict)) => verdict == diagnosis.judge(@exercise.problem, @correct, pupil)

@@ -5,23 +5,34 @@ import ./lesson { Lesson }
 import ./pasting
 import ./picture { Picture }
 import ./problem
+import ./sheet
 import ./slips { Mistake }
+import ./survey { Survey }
 
 // Works a problem as on paper, as an animated SVG, and finds the slip behind a wrong answer.
 data Options {
   // such as 503 - 278, or with the pupil's answer, 503 - 278 = 325. Give - to read it from
   // standard input
-  words: Words,
+  words: List<Text>,
+  // in place of a problem, read a pupil's worksheet, with a problem on each line, and rank the
+  // slips. Give - to read it from standard input
+  sheet: cli.FileOrDash?,
   out: cli.File?,  // save the picture here, instead of printing it
   replay: Rank?,   // which of the listed slips to replay, if not the first
   text: Bool,      // print only the answer and the findings, and draw nothing
-} where not (text and out is not none), "--text draws nothing, so there's nothing for --out to save"
+}
+  where not (text and out is not none),
+    "--text draws nothing, so there's nothing for --out to save",
+    words.is_empty() != (sheet is none), "give either a problem or --sheet, and not both"
 
 type Rank = Int where it >= 1
-type Words = List<Text> where it.size > 0
 
 Options is cli.Cli {
-  words as "PROBLEM", out as "-o --out FILE", replay as "-r --replay N", text as "-t --text"
+  words as "PROBLEM",
+  sheet as "--sheet FILE",
+  out as "-o --out FILE",
+  replay as "-r --replay N",
+  text as "-t --text"
 }
 
 const bad_input: u8 = 2
@@ -58,11 +69,34 @@ fn show(taught: Lesson, replayed: Mistake?, options: Options) {
     return
   }
 
-  drawn = taught.picture(replayed)
+  draw(taught.picture(replayed), summary, options)
+}
+
+fn draw(drawn: Picture, summary: Str, options: Options) {
   io.save_or_print(options.out?.path(), add => drawn.write(add))
 
   // This goes to standard error, so that it can't end up in the picture.
   io.print_error(summary)
+}
+
+fn show_sheet(surveyed: Survey, options: Options) {
+  summary = surveyed.summary().join("\n")
+  if options.text {
+    io.with_stdout(add => add("{summary}\n"))
+    return
+  }
+
+  taught = Lesson(surveyed.example())
+  draw(taught.picture(taught.blamed().first()), summary, options)
+}
+
+fn sheet_text(file: Path?) -> Text { io.reader_or_stdin(file).read_all().utf8_lossy() }
+
+fn run_sheet(file: Path?, options: Options) -> u8 {
+  text = sheet_text(file) catch e { return stop(bad_input, "{e}") }
+  exercises = sheet.parse(text) catch refusal { return stop(bad_input, refusal.message()) }
+  show_sheet(Survey(exercises), options) catch e { return stop(output_lost, "{e}") }
+  0
 }
 
 fn main() -> u8 {
@@ -83,11 +117,15 @@ fn main() -> u8 {
     any cli.read<Options>(_, _, _, _, _) returned given { identical(given, options) }
   }
 
-  claim if result == 0 { show returned _ or cli.report called }
+  claim if result == 0 {
+    show returned _ or show_sheet returned _ or cli.report called
+  }
 
   options = with Env = pasting.Arguments {} {
     cli.read<Options>("arithmetic") catch e { return cli.report(e) }
   }
+
+  if options.sheet is some(file) { return run_sheet(file.path(), options) }
 
   typed = typed_text(options.words) catch e { return stop(bad_input, "{e}") }
   exercise = problem.parse(typed) catch refusal { return stop(bad_input, refusal.message) }

@@ -1,5 +1,5 @@
 // These tests run the real main on a simulated machine.
-import server/scenarios { CommandResult, read_file, run_command }
+import server/scenarios { CommandResult, read_file, run_command, write_file }
 
 fn with_tool(scene: fn()) { scenarios.run(main, autostart: false, scene) }
 
@@ -172,5 +172,75 @@ test "with no slip to blame, only the correct working is drawn" with scenarios {
   with_tool(() => {
     drawn = run_command(each("503 - 278", "503 - 278 = 225", "503 - 278 = 7")).stdout
     expect drawn.contains(`<g class="correct"`) and not drawn.contains(`<g class="pupil"`)
+  })
+}
+
+test "each problem on a sheet is marked, from a file or standard input" with scenarios {
+  with_tool(() => {
+    page =
+      "\u{feff}# Page 12\r\n958 + 67 + 1,200 = 2225\r\n\r\n45\u{a0}+\u{a0}38 = 84\r\n \u{a0}\r\n"
+        + "  # She ran out of time\r\n700 - 1\r\n12 x 34 = ?\r\n17 / 5 = 3 r 2"
+    expected = CommandResult {
+      stdout: """
+        1. 958 + 67 + 1200 = 2225: right
+        2. 45 + 38 = 83: wrote 84 (no slip fits)
+        3. 700 − 1 = 699: unanswered
+        4. 12 × 34 = 408: unanswered
+        5. 17 ÷ 5 = 3 r 2: right
+        Right: 2. Wrong: 1. Unanswered: 2.
+
+        """,
+    }
+
+    write_file("page.txt", page)
+    expect run_command("--sheet page.txt --text") == expected
+    expect run_command("--sheet - --text", input: page) == expected
+  })
+}
+
+test "a sheet that can't be marked is refused, and nothing is printed or saved" with scenarios {
+  options = each("--text", "", "-o page.svg")
+  with_tool(() => {
+    write_file("page.txt", "# Page 3\n52 - 17 = 45\n\n17 - 52 = 35\n5 / 0\n")
+    expect run_command("--sheet page.txt {options}")
+      == refused("line 4: the answer would be below zero, so put the larger number first")
+    expect run_command("--sheet - {options}", input: "# Page 4\n\n")
+      == refused("the sheet has no problems")
+    expect run_command("--sheet lost.txt {options}")
+      == refused(`"lost.txt": no such file or folder`)
+    expect read_file("page.svg") is none
+  })
+}
+
+test "bytes that aren't UTF-8 spoil a problem, but not a comment" with scenarios {
+  with_tool(() => {
+    expect run_command("--sheet - -t", input: concat(["# Zo", [0xeb], "\n1 + 2\n3 ", [0xd7], " 4"]))
+      == refused("line 3: expected a problem such as 503 - 278, or with an answer, 503 - 278 = 325")
+  })
+}
+
+test "either a problem or a sheet is needed, and not both" with scenarios {
+  with_tool(() => {
+    write_file("page.txt", "52 - 17 = 45\n")
+    expect run_command(each("--sheet page.txt --text 12 + 3", "--sheet page.txt -", "--text"))
+      == refused("give either a problem or --sheet, and not both (see --help)")
+  })
+}
+
+// The sheet's picture is the one that `alone` makes, and its report goes to standard error.
+fn check_drawn(page: Str, options: Str, alone: Str) {
+  (stdout, stderr) = (run_command(alone).stdout, run_command("--sheet - -t", input: page).stdout)
+  expect stdout.starts_with("<svg ")
+  expect run_command("--sheet - {options}", input: page) == CommandResult { stdout, stderr }
+  expect run_command("--sheet - {options} -opage.svg", input: page) == CommandResult { stderr }
+  expect read_file("page.svg") == stdout
+}
+
+test "with no slip to blame, a sheet's first wrong problem is drawn, or else its first"
+    with scenarios {
+  with_tool(() => {
+    check_drawn("1 + 2 = 3\n7 - 1\n45 + 38 = 84\n2 x 2 = 9", "", "45 + 38 = 84")
+    check_drawn("7 - 1\n1 + 2 = 3", "", "7 - 1")
+    expect run_command("--sheet - -o nowhere/page.svg", input: "1 + 2").exit_code == 3
   })
 }
