@@ -1,4 +1,5 @@
 import big
+import ./model { Question }
 import ./number { Digit, Number }
 import ./problem { Operation, Problem }
 import ./slips { Mistake, Site, Slip }
@@ -34,6 +35,11 @@ pub fn Sample.problem(self) -> Problem {
     :multiplication => :multiply(a, b)
     :division => :divide(a, if b.is_zero() { n("7") } else { b })
   }
+}
+
+pub fn question_of(problem: Problem) -> Question {
+  numbers = problem.numbers().map(each => "{each}".to_int() else panic("too long for the model"))
+  Question { operation: problem.operation(), numbers }
 }
 
 // Every column in which a lapse could be made, and more.

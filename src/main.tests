@@ -244,3 +244,86 @@ test "with no slip to blame, a sheet's first wrong problem is drawn, or else its
     expect run_command("--sheet - -o nowhere/page.svg", input: "1 + 2").exit_code == 3
   })
 }
+
+fn check_report(page: Str, options: Str, report: Str) {
+  with_tool(() => {
+    write_file("page.txt", page)
+    expect run_command("--sheet page.txt {options}") == CommandResult { stdout: "{report}\n" }
+  })
+}
+
+test "a sheet's slips are ranked by the problems for and against them" with scenarios {
+  check_report(
+    "503 - 278 = 325\n62 - 38 = 24\n4003 - 1278 = 3725\n700 - 256 = 544\n801 - 345 = 456\n",
+    "--text",
+    """
+      1. 503 − 278 = 225: wrote 325 (zero-becomes-nine; nines-for-free)
+      2. 62 − 38 = 24: right
+      3. 4003 − 1278 = 2725: wrote 3725 (nines-for-free)
+      4. 700 − 256 = 444: wrote 544 (zero-becomes-nine; nines-for-free)
+      5. 801 − 345 = 456: right
+      Right: 2. Wrong: 3. Unanswered: 0.
+      Slips, best supported first:
+      1. nines-for-free (for: 1, 3, 4; against: 5): Borrows across zeros, but doesn't reduce the digit beyond them.
+      2. zero-becomes-nine (for: 1, 4; against: 3, 5): Borrows from a 0 by making it 9, and goes no further left.
+      """,
+  )
+}
+
+test "a problem counts once for a slip, even as a lapse in several columns" with scenarios {
+  check_report(
+    "478 + 256 = 724\n58 + 27 = 85\n21 + 13 = 35\n56 x 7 = 352\n43 x 49 = 2007\n52 - 17 = 35\n",
+    "--text",
+    """
+      1. 478 + 256 = 734: wrote 724 (forgets-carries, once, in the ones column)
+      2. 58 + 27 = 85: right
+      3. 21 + 13 = 34: wrote 35 (no slip fits)
+      4. 56 × 7 = 392: wrote 352 (forgets-carries)
+      5. 43 × 49 = 2107: wrote 2007 (forgets-carries, once, in the tens column of row 2; forgets-carries, once, in the tens column)
+      6. 52 − 17 = 35: right
+      Right: 2. Wrong: 4. Unanswered: 0.
+      Slips, best supported first:
+      1. forgets-carries (for: 1, 4, 5; against: 2): Writes a column's last digit, but doesn't carry the rest.
+      """,
+  )
+}
+
+test "a habit that gives the right answer, or none, isn't counted against" with scenarios {
+  check_report(
+    "156 / 3 = 12\n457 / 3 = 112 r 1\n156 / 12 = 13\n84 / 4 = 21\n612 / 6\n",
+    "--text",
+    """
+      1. 156 ÷ 3 = 52: wrote 12 (each-digit-alone; each-digit-no-remainder)
+      2. 457 ÷ 3 = 152 r 1: wrote 112 r 1 (loses-leftovers; each-digit-alone)
+      3. 156 ÷ 12 = 13: right
+      4. 84 ÷ 4 = 21: right
+      5. 612 ÷ 6 = 102: unanswered
+      Right: 2. Wrong: 2. Unanswered: 1.
+      Slips, best supported first:
+      1. each-digit-alone (for: 1, 2; against: none): Divides each digit alone, even the first, and keeps only the last remainder.
+      2. loses-leftovers (for: 2; against: 3): Starts correctly, then divides each digit alone, and keeps only the last remainder.
+      3. each-digit-no-remainder (for: 1; against: 2): Divides each digit alone, even the first, and keeps no remainder.
+      """,
+  )
+}
+
+test "a repeated problem counts again, and a slip's other operations count too" with scenarios {
+  check_report(
+    "45 x 26 = 360\n62 - 38 = 36\n62 - 38 = 36\n81 - 36 = 45\n93 - 48 = 45\n58 + 27 = 715\n31 x 12 = 372\n",
+    "--text --replay 2",
+    """
+      1. 45 × 26 = 1170: wrote 360 (no-placeholders)
+      2. 62 − 38 = 24: wrote 36 (smaller-from-larger)
+      3. 62 − 38 = 24: wrote 36 (smaller-from-larger)
+      4. 81 − 36 = 45: right
+      5. 93 − 48 = 45: right
+      6. 58 + 27 = 85: wrote 715 (writes-whole-totals)
+      7. 31 × 12 = 372: right
+      Right: 3. Wrong: 4. Unanswered: 0.
+      Slips, best supported first:
+      1. smaller-from-larger (for: 2, 3; against: 4, 5): Takes the smaller digit from the larger, whichever is on top.
+      2. writes-whole-totals (for: 6; against: 1): Writes each column's whole total instead of carrying.
+      3. no-placeholders (for: 1; against: 7): Starts every row in the ones column, with no placeholder zeros.
+      """,
+  )
+}

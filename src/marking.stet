@@ -3,7 +3,8 @@ import ./diagnosis { Verdict }
 import ./lesson { Lesson }
 import ./problem { Answer, Exercise }
 import ./report
-import ./slips { Mistake }
+import ./slips { Mistake, Slip }
+import ./working
 
 pub type Marked {
   pub readonly exercise: Exercise,
@@ -19,6 +20,16 @@ pub fn Marked.new(take exercise: Exercise) -> Marked {
 pub fn Marked.is_right(self) -> Bool { @verdict is some(:right) }
 pub fn Marked.is_wrong(self) -> Bool { @verdict is some(:wrong(_)) }
 pub fn Marked.is_unanswered(self) -> Bool { @verdict is none }
+
+pub fn Marked.is_for(self, slip: Slip) -> Bool {
+  @verdict is some(:wrong(blamed)) and blamed.any(mistake => mistake.slip == slip)
+}
+
+// The habit would have shown here, and it didn't.
+pub fn Marked.is_against(self, slip: Slip) -> Bool {
+  if @is_unanswered() or @is_for(slip) { return false }
+  working.mistaken(@exercise.problem, Mistake { slip }) is some(made) and made.answer() != @exact
+}
 
 // Such as "503 − 278 = 225: wrote 325 (zero-becomes-nine; nines-for-free)".
 pub fn Marked.summary(self) -> Text { "{@exercise.problem} = {@exact}: {@remark()}" }

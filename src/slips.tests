@@ -1,15 +1,10 @@
 // Holds every slip to its description, as model.tests reads it.
 import ./diagnosis
-import ./helpers { Sample, n }
+import ./helpers { Sample, n, question_of }
 import ./lesson { Lesson }
 import ./model { Question }
 import ./problem as problems { Problem }
 import ./working
-
-fn question_of(problem: Problem) -> Question {
-  numbers = problem.numbers().map(each => "{each}".to_int() else panic("too long for the model"))
-  Question { operation: problem.operation(), numbers }
-}
 
 fn check_slips(problem: Problem) {
   question = question_of(problem)

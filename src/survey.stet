@@ -1,13 +1,15 @@
 // Puts together all that's said and shown about a whole sheet.
 import ./marking { Marked }
 import ./problem { Exercise }
+import ./ranking { Standing }
 
-pub type Survey { marks: List<Marked> }
+pub type Survey { marks: List<Marked>, pub readonly ranked: List<Standing> }
 
 pub fn Survey.new(exercises: [Exercise]) -> Survey {
   require exercises.size > 0
 
-  Survey { marks: exercises.map(exercise => Marked(exercise)) }
+  marks = exercises.map(exercise => Marked(exercise))
+  Survey { marks, ranked: ranking.rank(marks) }
 }
 
 fn Survey.totals(self) -> Text {
@@ -18,7 +20,13 @@ fn Survey.totals(self) -> Text {
 }
 
 pub fn Survey.summary(self) -> List<Text> {
-  List<Text>.filled_by(@marks.size, at => "{at + 1}. {@marks[at].summary()}") + [@totals()]
+  var lines = numbered(@marks.map(marked => marked.summary())) + [@totals()]
+  if not @ranked.is_empty() { lines.push("Slips, best supported first:") }
+  lines + numbered(@ranked.map(standing => standing.summary()))
+}
+
+fn numbered(lines: [Text]) -> List<Text> {
+  List<Text>.filled_by(lines.size, at => "{at + 1}. {lines[at]}")
 }
 
 // The exercise to draw.
