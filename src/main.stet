@@ -86,8 +86,7 @@ fn show_sheet(surveyed: Survey, options: Options) {
     return
   }
 
-  taught = Lesson(surveyed.example())
-  draw(taught.picture(taught.blamed().first()), summary, options)
+  draw(surveyed.picture((options.replay else 1) - 1), summary, options)
 }
 
 fn sheet_text(file: Path?) -> Text { io.reader_or_stdin(file).read_all().utf8_lossy() }
@@ -95,7 +94,15 @@ fn sheet_text(file: Path?) -> Text { io.reader_or_stdin(file).read_all().utf8_lo
 fn run_sheet(file: Path?, options: Options) -> u8 {
   text = sheet_text(file) catch e { return stop(bad_input, "{e}") }
   exercises = sheet.parse(text) catch refusal { return stop(bad_input, refusal.message()) }
-  show_sheet(Survey(exercises), options) catch e { return stop(output_lost, "{e}") }
+  surveyed = Survey(exercises)
+  if options.replay is some(rank) and rank > surveyed.ranked.size {
+    return stop(
+      bad_input,
+      "there's no slip {rank} to replay, as the sheet ranks {surveyed.ranked.size.with_noun("slip", "slips")}",
+    )
+  }
+
+  show_sheet(surveyed, options) catch e { return stop(output_lost, "{e}") }
   0
 }
 

@@ -327,3 +327,31 @@ test "a repeated problem counts again, and a slip's other operations count too" 
       """,
   )
 }
+
+test "a ranked slip is replayed in the first problem for it, as that would be alone"
+    with scenarios {
+  with_tool(() => {
+    page = "62 - 38 = 24\n45 + 38 = 84\n503 - 278 = 325\n4003 - 1278 = 3725\n45 x 26 = 360"
+    check_drawn(page, "", "503 - 278 = 325 --replay 2")
+    check_drawn(page, "--replay 2", "45 x 26 = 360")
+    check_drawn(page, "-r3", "503 - 278 = 325")
+  })
+}
+
+test "a slip that's listed several times is replayed by its first entry" with scenarios {
+  with_tool(() => {
+    check_drawn("47 x 26 = 1122\n56 x 7 = 352", "", "47 x 26 = 1122 -r2")
+    check_drawn("42 x 74 = 3008", "", "42 x 74 = 3008")
+  })
+}
+
+test "a replay beyond the ranking's end is refused" with scenarios {
+  options = each("--text", "", "-o page.svg")
+  with_tool(() => {
+    expect run_command("--sheet - -r2 {options}", input: "43 x 49 = 2007")
+      == refused("there's no slip 2 to replay, as the sheet ranks 1 slip")
+    expect run_command("--sheet - -r1 {options}", input: "45 + 38 = 84")
+      == refused("there's no slip 1 to replay, as the sheet ranks 0 slips")
+    expect read_file("page.svg") is none
+  })
+}

@@ -1,5 +1,7 @@
 // Puts together all that's said and shown about a whole sheet.
+import ./lesson { Lesson }
 import ./marking { Marked }
+import ./picture { Picture }
 import ./problem { Exercise }
 import ./ranking { Standing }
 
@@ -29,7 +31,16 @@ fn numbered(lines: [Text]) -> List<Text> {
   List<Text>.filled_by(lines.size, at => "{at + 1}. {lines[at]}")
 }
 
-// The exercise to draw.
-pub fn Survey.example(self) -> Exercise {
-  @marks[@marks.find_where(marked => marked.is_wrong()) else 0].exercise
+// Replays the slip at this position in the ranking, in the first problem that's for it.
+pub fn Survey.picture(self, at: Size) -> Picture {
+  require at == 0 or at < @ranked.size
+
+  if @ranked.is_empty() {
+    marked = @marks[@marks.find_where(each => each.is_wrong()) else 0]
+    return Lesson(marked.exercise).picture(none)
+  }
+
+  standing = @ranked[at]
+  taught = Lesson(@marks[standing.in_favor[0]].exercise)
+  taught.picture(taught.blamed().first_where(mistake => mistake.slip == standing.slip))
 }

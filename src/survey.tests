@@ -1,7 +1,6 @@
 // Compares the report on a generated sheet with one that's tallied by hand, as the tutor used to.
 import random
 import ./helpers { Sample, every_attempt, n, question_of }
-import ./lesson { Lesson }
 import ./problem { Answer }
 import ./report
 import ./slips { Mistake, Slip }
