@@ -14,8 +14,7 @@ data Options {
   // such as 503 - 278, or with the pupil's answer, 503 - 278 = 325. Give - to read it from
   // standard input
   words: List<Text>,
-  // in place of a problem, read a pupil's worksheet, with a problem on each line, and rank the
-  // slips. Give - to read it from standard input
+  // in place of a problem, find a pupil's habit from a worksheet, with a problem on each line
   sheet: cli.FileOrDash?,
   out: cli.File?,  // save the picture here, instead of printing it
   replay: Rank?,   // which of the listed slips to replay, if not the first
@@ -94,6 +93,13 @@ fn sheet_text(file: Path?) -> Text { io.reader_or_stdin(file).read_all().utf8_lo
 fn run_sheet(file: Path?, options: Options) -> u8 {
   text = sheet_text(file) catch e { return stop(bad_input, "{e}") }
   exercises = sheet.parse(text) catch refusal { return stop(bad_input, refusal.message()) }
+  if (file, options.out?.path()) is (some(read), some(saved)) {
+    is_same = io.is_same_file(read, saved) catch e { return stop(output_lost, "{e}") }
+    if is_same {
+      return stop(bad_input, "--out would save the picture over the sheet")
+    }
+  }
+
   surveyed = Survey(exercises)
   if options.replay is some(rank) and rank > surveyed.ranked.size {
     return stop(

@@ -355,3 +355,17 @@ test "a replay beyond the ranking's end is refused" with scenarios {
     expect read_file("page.svg") is none
   })
 }
+
+test "the picture is saved over an old one, but never over the sheet" with scenarios {
+  with_tool(() => {
+    write_file("page.txt", "52 - 17 = 45\n")
+    expect run_command("--sheet page.txt -o {each("page.txt", "./page.txt")}")
+      == refused("--out would save the picture over the sheet")
+    expect read_file("page.txt") == "52 - 17 = 45\n"
+
+    write_file("page.svg", "old")
+    expect run_command("--sheet page.txt -o page.svg").exit_code == 0
+    expect read_file("page.svg") == run_command("52 - 17 = 45").stdout
+    expect run_command("--sheet page.txt -o {each("nowhere", "page.txt")}/page.svg").exit_code == 3
+  })
+}
