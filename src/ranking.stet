@@ -23,6 +23,14 @@ pub fn rank(marks: [Marked]) -> List<Standing> {
     .sorted_by(standing => (-standing.in_favor.size, standing.against.size, Int(standing.slip)))
 }
 
+// The highest-ranked slip with the same problems for it as the first, and as many against.
+pub fn twin_of_first(ranked: [Standing]) -> Slip? {
+  first = try ranked.first()
+  ranked[1..].first_where(
+    other => other.in_favor == first.in_favor and other.against.size == first.against.size
+  )?.slip
+}
+
 // Such as "nines-for-free (for: 1, 3; against: 2): Borrows across zeros, but …".
 pub fn Standing.summary(self) -> Text {
   "{@slip.label()} (for: {numbered(@in_favor)}; against: {numbered(@against)}): {@slip.description}"

@@ -1,4 +1,5 @@
 // Puts together all that's said and shown about a whole sheet.
+import ./follow_up { FollowUp, Twins }
 import ./lesson { Lesson }
 import ./marking { Marked }
 import ./picture { Picture }
@@ -21,10 +22,20 @@ fn Survey.totals(self) -> Text {
   "Right: {right}. Wrong: {wrong}. Unanswered: {unanswered}."
 }
 
+fn Survey.follow_up(self) -> FollowUp? {
+  second = try ranking.twin_of_first(@ranked)
+  best = @ranked[0]
+  problems = @marks.map(marked => marked.exercise.problem)
+  twins = Twins { first: best.slip, second, operation: problems[best.in_favor[0]].operation() }
+  twins.follow_up(asked: Set.of(problems))
+}
+
 pub fn Survey.summary(self) -> List<Text> {
   var lines = numbered(@marks.map(marked => marked.summary())) + [@totals()]
   if not @ranked.is_empty() { lines.push("Slips, best supported first:") }
-  lines + numbered(@ranked.map(standing => standing.summary()))
+  lines.append(numbered(@ranked.map(standing => standing.summary())))
+  if @follow_up() is some(next) { lines.push(next.summary()) }
+  lines
 }
 
 fn numbered(lines: [Text]) -> List<Text> {

@@ -1,8 +1,9 @@
 // Compares the report on a generated sheet with one that's tallied by hand, as the tutor used to.
 import random
 import ./helpers { Sample, every_attempt, n, question_of }
-import ./problem { Answer }
+import ./problem as problems { Answer }
 import ./report
+import ./sheet
 import ./slips { Mistake, Slip }
 
 // A line of a sheet. The pupil's answer may be right, or that of any mistake.
@@ -31,19 +32,19 @@ fn marked_alone(exercise: Exercise) -> Text {
   "{said[0]}: wrote {pupil} ({if titles.is_empty() { "no slip fits" } else { titles.join("; ") }})"
 }
 
-data Tally { slip: Slip, pros: List<Text> = [], cons: List<Text> = [] }
+data Tally { slip: Slip, pros: List<Int> = [], cons: List<Int> = [] }
 
 fn Tally.new(slip: Slip, exercises: [Exercise]) -> Tally {
   var tally = Tally { slip }
   for at, exercise in exercises {
     question = question_of(exercise.problem)
     if Lesson(exercise).blamed().any(mistake => mistake.slip == slip) {
-      tally.pros.push("{at + 1}")
+      tally.pros.push(at + 1)
     } else if exercise.pupil_answer is not none
         and slip.operations.has(question.operation)
         and question.answer_with(Mistake { slip }) is some(answer)
         and answer != question.exact() {
-      tally.cons.push("{at + 1}")
+      tally.cons.push(at + 1)
     }
   }
 
@@ -62,6 +63,10 @@ fn ranked_by_hand(exercises: [Exercise]) -> List<Tally> {
   ranked
 }
 
+fn with_commas(numbers: [Int]) -> Text {
+  if numbers.is_empty() { "none" } else { numbers.map(number => "{number}").join(", ") }
+}
+
 fn report_by_hand(exercises: [Exercise]) -> List<Text> {
   var lines = List<Text>()
   for at, exercise in exercises { lines.push("{at + 1}. {marked_alone(exercise)}") }
@@ -71,8 +76,7 @@ fn report_by_hand(exercises: [Exercise]) -> List<Text> {
   lines.push("Right: {counts[0]}. Wrong: {counts[1]}. Unanswered: {counts[2]}.")
   for at, tally in ranked_by_hand(exercises) {
     if at == 0 { lines.push("Slips, best supported first:") }
-    (pros, cons) =
-      (tally.pros.join(", "), if tally.cons.is_empty() { "none" } else { tally.cons.join(", ") })
+    (pros, cons) = (with_commas(tally.pros), with_commas(tally.cons))
     lines.push(
       "{at + 1}. {tally.slip.label()} (for: {pros}; against: {cons}): {tally.slip.description}"
     )
@@ -83,7 +87,40 @@ fn report_by_hand(exercises: [Exercise]) -> List<Text> {
 
 test "the report is what I'd get by running each problem alone, and tallying" (page: Page) {
   exercises = page.map(line => line.exercise())
-  expect Survey(exercises).summary() == report_by_hand(exercises)
+  (said, expected) = (Survey(exercises).summary(), report_by_hand(exercises))
+  expect said.first_items(expected.size) == expected
+
+  ranked = ranked_by_hand(exercises)
+  twins =
+    ranked.filter(tally => tally.pros == ranked[0].pros and tally.cons.size == ranked[0].cons.size)
+  expect said.size == expected.size + if twins.size > 1 { 1 } else { 0 }
+  if twins.size > 1 {
+    check_follow_up(said[expected.size], twins[0], twins[1], exercises)
+  }
+}
+
+// Does as the line says, and adds each of its answers to the sheet in turn.
+fn check_follow_up(line: Str, first: Tally, second: Tally, exercises: [Exercise]) {
+  [asked, one, other] = line.trim_prefix("To tell them apart, ask ")
+      .replace(": {first.slip.label()} gives ", "|")
+      .replace(", and {second.slip.label()} gives ", "|")
+      .split('|')
+      .map(part => Text(part))[..]
+    else panic("it names the wrong slips: {line}")
+  problem = problems.parse(asked).problem
+  expect problem.numbers().map(number => number.width() <= 4) == [true, true]
+  expect problem.operation() == exercises[first.pros[0] - 1].problem.operation()
+  expect exercises.all(exercise => exercise.problem != problem)
+
+  for (answer, fits, ruled_out) in [
+    (one[..], first, second),
+    (other.trim_suffix("."), second, first),
+  ] {
+    expect question_of(problem).answer_with(Mistake { slip: fits.slip }) == answer
+    longer = exercises + [problems.parse("{asked} = {answer}")]
+    expect Tally(fits.slip, longer).pros == fits.pros + [longer.size]
+    expect Tally(ruled_out.slip, longer).cons == ruled_out.cons + [longer.size]
+  }
 }
 
 fn Survey.counts(self) -> List<(Slip, Int, Int)> {
@@ -95,4 +132,39 @@ test "shuffling a sheet changes neither the ranking nor the counts" (page: Page,
   var shuffled = copy exercises, rng = random.new(seed)
   rng.shuffle(edit shuffled)
   expect Survey(shuffled).counts() == Survey(exercises).counts()
+}
+
+fn last_line(page: Str) -> Text {
+  Survey(sheet.parse(page)).summary().last() else panic("no report")
+}
+
+test "a twin is told from the first slip by a problem that isn't on the sheet" {
+  expect last_line("503 - 278 = 325")
+    == "To tell them apart, ask 9008 − 9: zero-becomes-nine gives 9099, and nines-for-free gives 9999."
+  expect last_line("9,008 - 09\n503 - 278 = 325").starts_with("To tell them apart, ask 9007 − 9:")
+}
+
+// The slips that the last line tells apart.
+fn twins_in(page: Str) -> List<Text> {
+  words = last_line(page).words().map(word => Text(word))
+  words.filter(word => words.join(" ").contains(" {word} gives "))
+}
+
+test "of several twins, the highest ranked is the one" {
+  expect twins_in("7 / 3 = 2") == ["ignores-remainders", "each-digit-no-remainder"]
+}
+
+test "a twin needn't be ranked second, or have the same problems against it" {
+  expect twins_in("52 - 17 = 45\n52 - 17 = 40") == ["smaller-from-larger", "forgets-to-reduce"]
+  expect twins_in("75 / 3 = 21 r 2\n156 / 12 = 13\n120 / 3 = 40")
+    == ["loses-leftovers", "each-digit-alone"]
+}
+
+test "other problems for a slip, or more against it, make it no twin" {
+  expect twins_in("45 x 26 = 360\n4239 / 7 = 604 r 11") == []
+  expect twins_in("75 / 3 = 21 r 2\n156 / 12 = 13") == []
+}
+
+test "only a twin of the first slip counts" {
+  expect twins_in("58 + 67 = 1115\n156 / 3 = 12") == []
 }
