@@ -47,5 +47,5 @@
 - A problem is for each slip that it lists, as a habit or a lapse, and counts once. Any other answered problem is against a slip whose habit would give a wrong answer there.
 - Slips with a problem for them are ranked by most for, then fewest against, then the catalog's order.
 - A twin of the first slip has the same problems for it, and as many against. A problem is suggested for the highest-ranked twin alone, unless no problem of two numbers, of up to four digits, tells them apart and isn't on the sheet.
-- The suggested problem has the operation of the first problem for the twins, and numbers that are as short as they can be. An unanswered problem counts as being on the sheet, and 12 × 5 isn't the same problem as 5 × 12.
+- The suggested problem has the operation of the first problem for the twins, and its longer number is as short as it can be. An unanswered problem counts as being on the sheet, and 12 × 5 isn't the same problem as 5 × 12.
 - A sheet's picture is that of the first problem for the chosen slip, replaying that slip's first entry in its list. With no slip ranked, it's that of the first wrong problem, or else the first. `--replay` beyond the ranking's end is refused, even with `--text`.

@@ -5,8 +5,6 @@ import ./problem { Answer, Exercise, Operation, Problem }
 import ./slips { Mistake, Slip }
 import ./working
 
-const most_digits = 4
-
 pub data Twins { first: Slip, second: Slip, operation: Operation }
 
 // What a habit makes of the problem.
@@ -51,28 +49,40 @@ fn problem_of(operation: Operation, a: Size, b: Size) -> Problem {
   }
 }
 
-// The smallest number that has more than this many digits.
-const wider_than: [Size] = [0, 10, 100, 1000, 10_000]
+// False only if the habit can't give a wrong answer. There are 100 million problems to try, and
+// this saves working most of them for the slips that seldom have a chance.
+fn has_chance(slip: Slip, a: Size, b: Size) -> Bool {
+  match slip {
+    // The ones or the tens have to borrow from a 0.
+    :stops_at_zero | :zero_becomes_nine | :nines_for_free | :zeros_stay_ten | :skips_over_zero =>
+      a % 100 < b % 10 or a % 1000 < b % 100
+    :skips_zeros | :loses_leftovers => a >= 10 * b
+    :drops_last_zero => b > 0 and a >= 10 * b and a / b % 10 == 0
+    :each_digit_alone | :each_digit_no_remainder => b <= 9
+    else => true
+  }
+}
 
-// Large numbers come first, since a pupil might do 100 ÷ 1 or 1000 − 1 in her head.
-fn Twins.search(self, asked: Set<Problem>, top_width: Size, bottom_width: Size) -> FollowUp? {
-  for a in reverse wider_than[top_width - 1]..wider_than[top_width] {
-    for b in reverse wider_than[bottom_width - 1]..wider_than[bottom_width] {
-      problem = problem_of(@operation, a, b)
-      if not asked.has(problem) and @told_apart_by(problem) is some(found) { return found }
-    }
+// Counting up would try thousands of alike problems in a row, and end at one such as 100 ÷ 1, which
+// a pupil does in her head. This stride scatters them. It has no factor in common with 10, so it
+// still reaches every one.
+const stride = 61_803_399
+
+// Tries each pair of numbers below `limit`, which is a power of ten.
+fn Twins.search(self, asked: Set<Problem>, limit: Size) -> FollowUp? {
+  for step in 0..limit * limit {
+    pair = step * stride % (limit * limit)
+    (a, b) = (pair / limit, pair % limit)
+    if not (has_chance(@first, a, b) and has_chance(@second, a, b)) { continue }
+    problem = problem_of(@operation, a, b)
+    if not asked.has(problem) and @told_apart_by(problem) is some(found) { return found }
   }
 
   none
 }
 
-// Of the problems that tell them apart and haven't been asked, one with the fewest digits.
+// A problem that tells them apart and hasn't been asked. Its longer number is as short as it can
+// be, and has at most four digits.
 pub fn Twins.follow_up(self, asked: Set<Problem>) -> FollowUp? {
-  for digits in 2..2 * most_digits + 1 {
-    for bottom_width in max(1, digits - most_digits)..min(digits, most_digits + 1) {
-      if @search(asked, digits - bottom_width, bottom_width) is some(found) { return found }
-    }
-  }
-
-  none
+  @search(asked, 10) else @search(asked, 100) else @search(asked, 1000) else @search(asked, 10_000)
 }

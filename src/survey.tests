@@ -140,8 +140,10 @@ fn last_line(page: Str) -> Text {
 
 test "a twin is told from the first slip by a problem that isn't on the sheet" {
   expect last_line("503 - 278 = 325")
-    == "To tell them apart, ask 9008 − 9: zero-becomes-nine gives 9099, and nines-for-free gives 9999."
-  expect last_line("9,008 - 09\n503 - 278 = 325").starts_with("To tell them apart, ask 9007 − 9:")
+    == "To tell them apart, ask 7008 − 729: zero-becomes-nine gives 6379, and nines-for-free gives 7279."
+
+  next = last_line("7,008 - 0729\n503 - 278 = 325")
+  expect next.starts_with("To tell them apart, ask ") and not next.contains("7008 − 729")
 }
 
 // The slips that the last line tells apart.
