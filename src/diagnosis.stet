@@ -92,7 +92,7 @@ pub fn judge(problem: Problem, correct: Working, pupil: Answer) -> Verdict {
   :wrong(habits + one_offs)
 }
 
-proof fn only_one_answer(problem: Problem, a: Answer, b: Answer) {
+pub proof fn only_one_answer(problem: Problem, a: Answer, b: Answer) {
   require is_exact(problem, a)
   claim is_exact(problem, b) == (a == b)
 

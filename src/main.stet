@@ -79,6 +79,11 @@ fn draw(drawn: Picture, summary: Str, options: Options) {
 }
 
 fn show_sheet(surveyed: Survey, options: Options) {
+  claim if succeeds and options.text { io.printed() == "{surveyed.summary().join("\n")}\n" }
+  claim if succeeds and not options.text {
+    any io.print_error(said) returned _ { said == surveyed.summary().join("\n") }
+  }
+
   summary = surveyed.summary().join("\n")
   if options.text {
     io.with_stdout(add => add("{summary}\n"))
@@ -91,6 +96,14 @@ fn show_sheet(surveyed: Survey, options: Options) {
 fn sheet_text(file: Path?) -> Text { io.reader_or_stdin(file).read_all().utf8_lossy() }
 
 fn run_sheet(file: Path?, options: Options) -> u8 {
+  // Nothing is printed or saved until the whole sheet has been read and accepted.
+  claim before show_sheet(surveyed, _) {
+    any sheet_text(_) returned text {
+      sheet.parse(text) returns exercises
+        and surveyed.marks.map(marked => marked.exercise) == exercises
+    }
+  }
+
   text = sheet_text(file) catch e { return stop(bad_input, "{e}") }
   exercises = sheet.parse(text) catch refusal { return stop(bad_input, refusal.message()) }
   if (file, options.out?.path()) is (some(read), some(saved)) {

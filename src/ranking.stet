@@ -5,7 +5,38 @@ import ./slips { Slip }
 // Problems are given by their positions on the sheet, from 0.
 pub data Standing { slip: Slip, in_favor: List<Size>, against: List<Size> }
 
+// It has every problem that's for its slip and every one against, each once and in order.
+pub spec fn Standing.is_true_to(self, marks: [Marked]) -> Bool {
+  @in_favor == range_list(0, marks.size)
+      .filter(at => marks.get(at) is some(marked) and marked.is_for(@slip))
+    and @against == range_list(0, marks.size)
+      .filter(at => marks.get(at) is some(marked) and marked.is_against(@slip))
+}
+
+// How many problems are for a slip, and how many are against it.
+pub spec data Score { slip: Slip, in_favor: Int, against: Int }
+
+pub spec fn Standing.score(self) -> Score {
+  Score { slip: @slip, in_favor: @in_favor.size, against: @against.size }
+}
+
+spec fn score_of(slip: Slip, marks: [Marked]) -> Score {
+  Score {
+    slip,
+    in_favor: marks.count(marked => marked.is_for(slip)),
+    against: marks.count(marked => marked.is_against(slip)),
+  }
+}
+
+spec fn Score.outranks(self, other: Score) -> Bool {
+  if @in_favor != other.in_favor { return @in_favor > other.in_favor }
+  if @against != other.against { return @against < other.against }
+  Int(@slip) < Int(other.slip)
+}
+
 fn Standing.new(slip: Slip, marks: [Marked]) -> Standing {
+  claim result.slip == slip and result.is_true_to(marks) and result.score() == score_of(slip, marks)
+
   var in_favor = List<Size>(), against = List<Size>()
   for at, marked in marks {
     if marked.is_for(slip) { in_favor.push(at) }
@@ -17,10 +48,49 @@ fn Standing.new(slip: Slip, marks: [Marked]) -> Standing {
 
 // Each slip that has a problem for it, best supported first.
 pub fn rank(marks: [Marked]) -> List<Standing> {
-  Slip.all
-    .filter(slip => marks.any(marked => marked.is_for(slip)))
-    .map(slip => Standing(slip, marks))
-    .sorted_by(standing => (-standing.in_favor.size, standing.against.size, Int(standing.slip)))
+  claim every standing in result { standing.is_true_to(marks) and standing.in_favor.size > 0 }
+  claim every standing in result { standing.score() == score_of(standing.slip, marks) }
+  claim every slip in Slip.all {
+    if marks.any(marked => marked.is_for(slip)) { result.any(standing => standing.slip == slip) }
+  }
+
+  claim every later in 0..result.size {
+    every at in 0..later { result[at].score().outranks(result[later].score()) }
+  }
+
+  supported = Slip.all.filter(slip => marks.any(marked => marked.is_for(slip)))
+  standings = supported.map(slip => Standing(slip, marks))
+  spec unsorted = standings
+  prove unsorted.all_distinct(standing => standing.slip)
+  prove every standing in unsorted { standing.in_favor.size > 0 }
+  prove every slip in supported { unsorted.any(standing => standing.slip == slip) }
+  ranked = standings.sorted_by(
+    standing => (-standing.in_favor.size, standing.against.size, Int(standing.slip))
+  )
+  proof permutation_distinct(ranked, unsorted, standing => standing.slip)
+  proof permutation_all(ranked, unsorted, standing => standing.in_favor.size > 0)
+  proof permutation_has_same_items(ranked, unsorted)
+  ranked
+}
+
+pub proof fn shuffling_changes_nothing(marks: [Marked], shuffled: [Marked]) {
+  require is_permutation(marks, shuffled)
+  claim if rank(marks) returns a and rank(shuffled) returns b {
+    a.map(standing => standing.score()) == b.map(standing => standing.score())
+  }
+
+  prove every slip: Slip { score_of(slip, marks) == score_of(slip, shuffled) } by {
+    permutation_filter(marks, shuffled, marked => marked.is_for(slip))
+    permutation_filter(marks, shuffled, marked => marked.is_against(slip))
+  }
+
+  if rank(marks) returns a and rank(shuffled) returns b {
+    same_members_sorted(
+      a.map(standing => standing.score()),
+      b.map(standing => standing.score()),
+      (x, y) => x.outranks(y),
+    )
+  }
 }
 
 // The highest-ranked slip with the same problems for it as the first, and as many against.

@@ -18,8 +18,22 @@ fn is_skipped(line: Str) -> Bool {
 }
 
 pub fn parse(text: Str) -> List<Exercise> {
+  spec kept = text.lines().filter(line => not is_skipped(line))
+  claim if succeeds { result.size > 0 and result.size == kept.size }
+  claim if succeeds {
+    every at, line in kept { problem.parse(line) returns read and read == result[at] }
+  }
+
+  claim if fails SheetError.no_problems { kept.size == 0 }
+
   var exercises = List<Exercise>()
-  for at, line in text.lines() {
+  lines = text.lines()
+  for at, line in lines {
+    invariant exercises.size == lines[..at].filter(each => not is_skipped(each)).size
+    invariant every done, each in lines[..at].filter(each => not is_skipped(each)) {
+      problem.parse(each) returns read and read == exercises[done]
+    }
+
     if is_skipped(line) { continue }
     exercise = problem.parse(line) catch reason { fail SheetError.bad_line(at + 1, reason) }
     exercises.push(exercise)

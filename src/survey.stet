@@ -6,10 +6,12 @@ import ./picture { Picture }
 import ./problem { Exercise }
 import ./ranking { Standing }
 
-pub type Survey { marks: List<Marked>, pub readonly ranked: List<Standing> }
+pub type Survey { pub readonly marks: List<Marked>, pub readonly ranked: List<Standing> }
+  claim @marks.size > 0 and if ranking.rank(@marks) returns ranked { @ranked == ranked }
 
 pub fn Survey.new(exercises: [Exercise]) -> Survey {
   require exercises.size > 0
+  claim result.marks.map(marked => marked.exercise) == exercises
 
   marks = exercises.map(exercise => Marked(exercise))
   Survey { marks, ranked: ranking.rank(marks) }
@@ -23,6 +25,16 @@ fn Survey.totals(self) -> Text {
 }
 
 fn Survey.follow_up(self) -> FollowUp? {
+  claim if result is some(next) {
+    next.tells_apart(Twins {
+      first: @ranked[0].slip,
+      second: next.second.slip,
+      operation: next.problem.operation(),
+    })
+      and ranking.twin_of_first(@ranked) == next.second.slip
+      and every marked in @marks { marked.exercise.problem != next.problem }
+  }
+
   second = try ranking.twin_of_first(@ranked)
   best = @ranked[0]
   problems = @marks.map(marked => marked.exercise.problem)
@@ -31,6 +43,11 @@ fn Survey.follow_up(self) -> FollowUp? {
 }
 
 pub fn Survey.summary(self) -> List<Text> {
+  claim every at, marked in @marks { result[at] == "{at + 1}. {marked.summary()}" }
+  claim every at, standing in @ranked {
+    result[@marks.size + 2 + at] == "{at + 1}. {standing.summary()}"
+  }
+
   var lines = numbered(@marks.map(marked => marked.summary())) + [@totals()]
   if not @ranked.is_empty() { lines.push("Slips, best supported first:") }
   lines.append(numbered(@ranked.map(standing => standing.summary())))
@@ -39,6 +56,8 @@ pub fn Survey.summary(self) -> List<Text> {
 }
 
 fn numbered(lines: [Text]) -> List<Text> {
+  claim result.size == lines.size and every at, line in lines { result[at] == "{at + 1}. {line}" }
+
   List<Text>.filled_by(lines.size, at => "{at + 1}. {lines[at]}")
 }
 
