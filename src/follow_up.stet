@@ -138,13 +138,14 @@ spec fn Twins.rejects(self, asked: Set<Problem>, a: Size, b: Size) -> Bool {
 // still reaches every one.
 const stride = 61_803_399
 
-// The step at which a search of four-digit numbers reaches this pair.
+// The step at which a search of four-digit numbers reaches this pair. The factor is the stride's
+// inverse, modulo 100 million.
 spec fn step_to(pair: Int) -> Int {
   claim if 0 <= pair < 100_000_000 {
     0 <= result < 100_000_000 and result * stride % 100_000_000 == pair
   }
 
-  pair * 82636599 % 100_000_000
+  pair * 82_636_599 % 100_000_000
 }
 
 // Tries each pair of numbers below `limit`, which is a power of ten.

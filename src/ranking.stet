@@ -64,13 +64,9 @@ pub fn rank(marks: [Marked]) -> List<Standing> {
   prove unsorted.all_distinct(standing => standing.slip)
   prove every standing in unsorted { standing.in_favor.size > 0 }
   prove every slip in supported { unsorted.any(standing => standing.slip == slip) }
-  ranked = standings.sorted_by(
+  standings.sorted_by(
     standing => (-standing.in_favor.size, standing.against.size, Int(standing.slip))
   )
-  proof permutation_distinct(ranked, unsorted, standing => standing.slip)
-  proof permutation_all(ranked, unsorted, standing => standing.in_favor.size > 0)
-  proof permutation_has_same_items(ranked, unsorted)
-  ranked
 }
 
 pub proof fn shuffling_changes_nothing(marks: [Marked], shuffled: [Marked]) {
