@@ -1,6 +1,6 @@
 # Arithmetic in Motion
 
-Animates written addition, subtraction, multiplication and long division, digit by digit. Given a pupil's wrong answer, it lists every slip in its catalog that gives exactly that answer, and replays one beside the correct working, pausing where they part.
+Animates written addition, subtraction, multiplication and long division, digit by digit. Given a pupil's wrong answer, it lists every slip in its catalog that gives exactly that answer, and replays one beside the correct working, pausing where they part. Given a whole worksheet, it ranks the slips by how well they explain it.
 
 ## Using it
 Build it with `stet release -o out/arithmetic`, and then:
@@ -21,9 +21,30 @@ Open the SVG in a browser. Carries float to the next column, and each borrowed t
 
 A problem may be pasted from a document, with its no-break or thin spaces. Put it in quotes if you use `-o`, which fails when an argument begins with `-` and such a space.
 
-The findings go to standard error, except with `--text`. The exit code is 2 if the problem or an option is refused, 3 if the output can't be written, and otherwise 0, even for a wrong answer. A closed pipe ends it with 141.
+The findings go to standard error, except with `--text`. The exit code is 2 if the problem, the sheet or an option is refused, 3 if the output can't be written, and otherwise 0, even for a wrong answer. A closed pipe ends it with 141.
 
 Numbers are whole, and may be of any length. Multiplication and division take time and memory in proportion to the second number's length times the longer one's: 1,000 digits by 1,000 makes a 660 MB picture in 4 seconds, and 5,000 by 5,000 needs 3 GB of memory even with `--text`. So put the shorter factor second: 7 times a number of 10,000 digits needs 1 GB, and the other way round needs next to nothing.
+
+## A whole worksheet
+Put a problem on each line of a file, and give `--sheet FILE` in place of a problem, or `--sheet -` for standard input. Blank lines are skipped, and so are those that begin with `#`. The first bad line refuses the whole sheet.
+
+    $ printf '503 - 278 = 325\n801 - 345 = 456\n45 + 38 = 84\n700 - 1\n' > page.txt
+    $ out/arithmetic --sheet page.txt -o habit.svg
+    1. 503 − 278 = 225: wrote 325 (zero-becomes-nine; nines-for-free)
+    2. 801 − 345 = 456: right
+    3. 45 + 38 = 83: wrote 84 (no slip fits)
+    4. 700 − 1 = 699: unanswered
+    Right: 1. Wrong: 2. Unanswered: 1.
+    Slips, best supported first:
+    1. zero-becomes-nine (for: 1; against: 2): Borrows from a 0 by making it 9, and goes no further left.
+    2. nines-for-free (for: 1; against: 2): Borrows across zeros, but doesn't reduce the digit beyond them.
+    To tell them apart, ask 7008 − 729: zero-becomes-nine gives 6379, and nines-for-free gives 7279.
+
+A problem is *for* each slip that it lists. Any other answered problem is *against* a slip whose habit would have given a wrong answer there. The last line appears if the first slip has a twin, with the same problems for it and as many against.
+
+The picture replays the first slip, in the first problem that's for it. `--replay 2` takes the second slip in the ranking. With no slip ranked, it shows the first wrong problem, or else the first. `-o` won't save it over the file that `--sheet` names.
+
+A sheet of 100,000 short problems takes about a second. Finding what to ask takes at most a fraction of a second, unless the sheet already has thousands of the problems that would do.
 
 ## The slips
 [src/slips.stet](src/slips.stet) describes each one.
@@ -51,9 +72,12 @@ The proofs cover numbers of any length. They don't rule out running out of memor
 | **The verdict.** The pupil's answer is called right if it's exact, and only then. | |
 | **The blame.** A slip is blamed only if working the problem with it gives the pupil's answer, remainder included. Every habit that gives her wrong answer is listed. So is every lapse in one column, unless its slip as a habit makes the very same working. Nothing is listed twice. | These go by the program's own replay of a slip. That the replay does what the slip's description says is only tested, as is the order of the list. |
 | **The replay.** Working the problem with any blamed slip or lapse comes to an end, fails no check, and gives the pupil's answer. | That narrating and drawing that working fail no check. |
-| **What's printed** is the problem and its exact answer in decimal, then the verdict, then a numbered line for each blamed slip. With `--text`, nothing else goes to standard output. | The signs that are printed, the words that place a lapse in its column, and the rest of the wording. |
-| **What's drawn** is the script of the correct working, and beside it that of the blamed slip which was asked for, headed as it is in the list. | Making a script from a working, writing it as SVG to the right file, and holding back that heading and the list until the pause. |
+| **What's printed** for one problem is that problem and its exact answer in decimal, then the verdict, then a numbered line for each blamed slip. With `--text`, nothing else goes to standard output. | The signs that are printed, the words that place a lapse in its column, and the rest of the wording. |
+| **What's drawn** for one problem is the script of the correct working, and beside it that of the blamed slip which was asked for, headed as it is in the list. | Making a script from a working, writing it as SVG to the right file, and holding back that heading and the list until the pause. |
 | **The pause** lasts 5 seconds, and begins as the first step ends in which the two scripts say, highlight or draw different things. They keep in step until then, and neither starts a step during it. | That a step's strokes fit in its time, that the SVG has these times, and which squares are ringed, at the pause and at the end. |
+| **A sheet's problems** are the lines that aren't skipped, in order, each read as it is alone. Nothing is shown unless all are accepted. Each gets the answer, verdict and slips that it gets alone. | Which lines are skipped, that a good sheet is accepted, the line that a refusal names, the totals, the report's wording, and which problem and slip are drawn. |
+| **The ranking** has each slip with a problem for it, and no other, with just the problems that are for and against it. It goes by most for, then fewest against, then the catalog. Shuffling the marked problems changes no rank or count. | |
+| **The suggested problem** isn't on the sheet, and has two numbers of at most four digits. With either habit's answer, it's for that slip and against the other. The search gives up only if no such problem gets past a quick test of whether both habits could go wrong in it. | That the quick test drops no problem that would do, the choice of the twin and the operation, and printing the line. |
 
 **How the rest is tested,** mostly on generated problems with numbers of up to six digits, and on a few longer ones:
 - Each slip, and the whole list of blame, is compared with a [model](src/model.tests) that shares no code with the written methods. It was written from the same descriptions, and not from real pupils' work.
@@ -61,6 +85,7 @@ The proofs cover numbers of any length. They don't rule out running out of memor
 - [Each caption](src/captions.tests) speaks of the highlighted digits, says what's then written, and has its sums right, apart from the slip that it acts out.
 - [The SVG is read back](src/picture.tests), and has each word and stroke of the script, in its place and at its time. Its frames have the right rings, headings and list, before the pause, during it and at the end.
 - [Every habit and lapse is replayed](src/lesson.tests) and narrated, in problems with 42 rows or columns too.
+- [A sheet's report](src/survey.tests) is compared with a tally of its problems, run one by one, and the suggested problem is added with each answer. [Every two slips](src/follow_up.tests) that could be twins are told apart. [A script](test/sheets.py) tries 100,000 problems, and sheets that leave just one problem to ask, or none.
 - [A script](test/pictures.py) compares the built program's answers with Python's, on up to 100,000 digits. [Another](test/speed.py) checks that finding many lapses takes about as long as finding none.
 
 **Checked on every run:** indexes and overflow, and that a replayed slip parts from the correct working somewhere. A failed check ends the program with code 101.
