@@ -78,13 +78,13 @@ fn draw(drawn: Picture, summary: Str, options: Options) {
   io.print_error(summary)
 }
 
-fn show_sheet(surveyed: Survey, options: Options) {
-  claim if succeeds and options.text { io.printed() == "{surveyed.summary().join("\n")}\n" }
+fn show_sheet(surveyed: Survey, names: [Text], options: Options) {
+  claim if succeeds and options.text { io.printed() == "{surveyed.summary(names).join("\n")}\n" }
   claim if succeeds and not options.text {
-    any io.print_error(said) returned _ { said == surveyed.summary().join("\n") }
+    any io.print_error(said) returned _ { said == surveyed.summary(names).join("\n") }
   }
 
-  summary = surveyed.summary().join("\n")
+  summary = surveyed.summary(names).join("\n")
   if options.text {
     io.with_stdout(add => add("{summary}\n"))
     return
@@ -97,15 +97,16 @@ fn sheet_text(file: Path?) -> Text { io.reader_or_stdin(file).read_all().utf8_lo
 
 fn run_sheet(file: Path?, options: Options) -> u8 {
   // Nothing is printed or saved until the whole sheet has been read and accepted.
-  claim before show_sheet(surveyed, _) {
+  claim before show_sheet(surveyed, names, _) {
     any sheet_text(_) returned text {
-      sheet.parse(text) returns exercises
-        and surveyed.marks.map(marked => marked.exercise) == exercises
+      sheet.parse(text) returns page
+        and surveyed.marks.map(marked => marked.exercise) == page.exercises
+        and names == page.names
     }
   }
 
   text = sheet_text(file) catch e { return stop(bad_input, "{e}") }
-  exercises = sheet.parse(text) catch refusal { return stop(bad_input, refusal.message()) }
+  page = sheet.parse(text) catch refusal { return stop(bad_input, refusal.message()) }
   if (file, options.out?.path()) is (some(read), some(saved)) {
     is_same = io.is_same_file(read, saved) catch e { return stop(output_lost, "{e}") }
     if is_same {
@@ -113,7 +114,7 @@ fn run_sheet(file: Path?, options: Options) -> u8 {
     }
   }
 
-  surveyed = Survey(exercises)
+  surveyed = Survey(page.exercises)
   if options.replay is some(rank) and rank > surveyed.ranked.size {
     return stop(
       bad_input,
@@ -121,7 +122,7 @@ fn run_sheet(file: Path?, options: Options) -> u8 {
     )
   }
 
-  show_sheet(surveyed, options) catch e { return stop(output_lost, "{e}") }
+  show_sheet(surveyed, page.names, options) catch e { return stop(output_lost, "{e}") }
   0
 }
 

@@ -98,10 +98,10 @@ pub fn twin_of_first(ranked: [Standing]) -> Slip? {
 }
 
 // Such as "nines-for-free (for: 1, 3; against: 2): Borrows across zeros, but …".
-pub fn Standing.summary(self) -> Text {
-  "{@slip.label()} (for: {numbered(@in_favor)}; against: {numbered(@against)}): {@slip.description}"
+pub fn Standing.summary(self, names: [Text]) -> Text {
+  "{@slip.label()} (for: {named(@in_favor, names)}; against: {named(@against, names)}): {@slip.description}"
 }
 
-fn numbered(positions: [Size]) -> Text {
-  if positions.is_empty() { "none" } else { positions.map(at => "{at + 1}").join(", ") }
+fn named(positions: [Size], names: [Text]) -> Text {
+  if positions.is_empty() { "none" } else { positions.map(at => names[at]).join(", ") }
 }

@@ -1,13 +1,18 @@
-// Reads a worksheet, which has a problem on each line.
+// Reads a worksheet, which has a problem on each line, perhaps after a label.
+import ./labels { CouldBeDecimal }
 import ./pasting { as_typed }
 import ./problem { Exercise, Refusal }
 
 // A line's number counts the lines that are skipped too.
-pub type SheetError = bad_line(number: Int, reason: Refusal) | no_problems
+pub type SheetError =
+  | bad_line(number: Int, reason: Refusal)
+  | could_be_decimal(number: Int)
+  | no_problems
 
 pub fn SheetError.message(self) -> Text {
   match self {
     :bad_line(number, reason) => "line {number}: {reason.message}"
+    :could_be_decimal(number) => "line {number}: {Refusal.bad_number.message}. If the line begins with a label, put a space after its full stop"
     :no_problems => "the sheet has no problems"
   }
 }
@@ -17,28 +22,56 @@ fn is_skipped(line: Str) -> Bool {
   typed.is_blank() or typed.trim().starts_with("#")
 }
 
-pub fn parse(text: Str) -> List<Exercise> {
+// The report calls each exercise by the name at the same position. Names are kept apart, so that
+// marking, ranking and drawing never see them.
+pub data Sheet { names: List<Text>, exercises: List<Exercise> }
+
+data Entry { label: Text?, exercise: Exercise }
+
+fn parse_line(line: Str) -> Entry {
+  labeled = labels.split(line) else return Entry { label: none, exercise: problem.parse(line) }
+  Entry { label: labeled.label, exercise: problem.parse(labeled.rest) }
+}
+
+pub fn parse(text: Str) -> Sheet {
   spec kept = text.lines().filter(line => not is_skipped(line))
-  claim if succeeds { result.size > 0 and result.size == kept.size }
   claim if succeeds {
-    every at, line in kept { problem.parse(line) returns read and read == result[at] }
+    kept.size > 0 and result.exercises.size == kept.size and result.names.size == kept.size
+  }
+
+  claim if succeeds {
+    every at, line in kept {
+      parse_line(line) returns read
+        and result.exercises[at] == read.exercise
+        and result.names[at] == (read.label else "{at + 1}")
+    }
   }
 
   claim if fails SheetError.no_problems { kept.size == 0 }
 
-  var exercises = List<Exercise>()
+  var names = List<Text>(), exercises = List<Exercise>()
   lines = text.lines()
   for at, line in lines {
     invariant exercises.size == lines[..at].filter(each => not is_skipped(each)).size
+    invariant names.size == exercises.size
     invariant every done, each in lines[..at].filter(each => not is_skipped(each)) {
-      problem.parse(each) returns read and read == exercises[done]
+      parse_line(each) returns read
+        and exercises[done] == read.exercise
+        and names[done] == (read.label else "{done + 1}")
     }
 
     if is_skipped(line) { continue }
-    exercise = problem.parse(line) catch reason { fail SheetError.bad_line(at + 1, reason) }
+    Entry { label, exercise } = parse_line(line) catch e {
+      match e {
+        Refusal(reason) => fail SheetError.bad_line(at + 1, reason)
+        CouldBeDecimal(_) => fail SheetError.could_be_decimal(at + 1)
+      }
+    }
+
+    names.push(label else "{exercises.size + 1}")
     exercises.push(exercise)
   }
 
   if exercises.is_empty() { fail SheetError.no_problems }
-  exercises
+  Sheet { names, exercises }
 }

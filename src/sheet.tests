@@ -1,6 +1,8 @@
 import ./helpers { Sample }
 
-fn problems_in(text: Str) -> List<Text> { parse(text).map(exercise => "{exercise.problem}") }
+fn problems_in(text: Str) -> List<Text> {
+  parse(text).exercises.map(exercise => "{exercise.problem}")
+}
 
 test "operations may vary, and a repeat is kept" {
   expect problems_in("1 + 2\n7 / 2 = 3 r 1\n1 + 2") == ["1 + 2", "7 ÷ 2", "1 + 2"]
@@ -28,6 +30,32 @@ test "a sheet needs a problem" {
 
 test "each line is read as it is alone" (first: Sample, rest: List<Sample>, answer: u16) {
   lines = ["{first.problem()} = {answer}"] + rest.map(sample => "{sample.problem()}")
-  expect parse(lines.join(each("\n", "\r\n", "\n\n# Next\n")))
+  expect parse(lines.join(each("\n", "\r\n", "\n\n# Next\n"))).exercises
     == lines.map(line => problem.parse(line))
+}
+
+test "a problem is named by its label, or else by its place among all the problems" {
+  expect parse("9b. 1 + 2\n# Part B\n3 + 4\n\n2) 5 + 6\n02.\t7 + 8\n9 + 0").names
+    == ["9b", "2", "2", "02", "5"]
+}
+
+test "a problem that was pasted after its label may bring a byte-order mark" {
+  expect problems_in("4.{each("", " ")}\u{feff}1 + 2") == ["1 + 2"]
+  expect parse(
+    each("4\u{feff}. 1 + 2", "4. 1 \u{feff}+ 2", "\u{feff}\u{feff}\u{feff}4. 1 + 2")
+  ) fails :bad_line(1, :bad_number)
+}
+
+test "a label needs a problem after it, and only one label is taken" {
+  expect parse("1 + 2\n{each("6.", " a) ", "6. # skipped", "6. = 3", "6) 12")}") fails :bad_line(
+    2,
+    :no_operation,
+  )
+  expect parse(
+    each("4. a) 1 + 2", "4.. 1 + 2", "4.) 1 + 2", "4. 2.5 x 4", "4).5 x 4")
+  ) fails :bad_line(1, :bad_number)
+}
+
+test "a comment may have a label in it" {
+  expect problems_in("# 4. 5 / 0\n#2.5 x 4\n1 + 2") == ["1 + 2"]
 }

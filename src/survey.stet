@@ -42,15 +42,18 @@ fn Survey.follow_up(self) -> FollowUp? {
   twins.follow_up(asked: Set.of(problems))
 }
 
-pub fn Survey.summary(self) -> List<Text> {
-  claim every at, marked in @marks { result[at] == "{at + 1}. {marked.summary()}" }
+// Calls each problem by the name at its position.
+pub fn Survey.summary(self, names: [Text]) -> List<Text> {
+  require names.size == @marks.size
+  claim every at, marked in @marks { result[at] == "{names[at]}. {marked.summary()}" }
   claim every at, standing in @ranked {
-    result[@marks.size + 2 + at] == "{at + 1}. {standing.summary()}"
+    result[@marks.size + 2 + at] == "{at + 1}. {standing.summary(names)}"
   }
 
-  var lines = numbered(@marks.map(marked => marked.summary())) + [@totals()]
+  var lines = List<Text>.filled_by(@marks.size, at => "{names[at]}. {@marks[at].summary()}")
+  lines.push(@totals())
   if not @ranked.is_empty() { lines.push("Slips, best supported first:") }
-  lines.append(numbered(@ranked.map(standing => standing.summary())))
+  lines.append(numbered(@ranked.map(standing => standing.summary(names))))
   if @follow_up() is some(next) { lines.push(next.summary()) }
   lines
 }

@@ -87,7 +87,8 @@ fn report_by_hand(exercises: [Exercise]) -> List<Text> {
 
 test "the report is what I'd get by running each problem alone, and tallying" (page: Page) {
   exercises = page.map(line => line.exercise())
-  (said, expected) = (Survey(exercises).summary(), report_by_hand(exercises))
+  names = List<Text>.filled_by(page.size, at => "{at + 1}")
+  (said, expected) = (Survey(exercises).summary(names), report_by_hand(exercises))
   expect said.first_items(expected.size) == expected
 
   ranked = ranked_by_hand(exercises)
@@ -135,7 +136,8 @@ test "shuffling a sheet changes neither the ranking nor the counts" (page: Page,
 }
 
 fn last_line(page: Str) -> Text {
-  Survey(sheet.parse(page)).summary().last() else panic("no report")
+  read = sheet.parse(page)
+  Survey(read.exercises).summary(read.names).last() else panic("no report")
 }
 
 test "a twin is told from the first slip by a problem that isn't on the sheet" {
