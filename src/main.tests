@@ -461,3 +461,14 @@ test "a problem that's given alone takes no label" with scenarios {
     expect run_command("- --text", input: "7. 12 + 3 = 15\n") == expected
   })
 }
+
+test "labels change neither the picture nor the suggested problem" with scenarios {
+  with_tool(() => {
+    page = "9) 62 - 38 = 24\n3. 503 - 278 = 325\n1. 700 - 256 = 544"
+    check_drawn(page, "", "503 - 278 = 325")
+    check_drawn(page, "--replay 2", "503 - 278 = 325 --replay 2")
+    check_drawn("b. 7 - 1\na. 1 + 2 = 3", "", "7 - 1")
+    expect run_command("--sheet - --text", input: page).stdout.lines().last()
+      == "To tell them apart, ask 7008 − 729: zero-becomes-nine gives 6379, and nines-for-free gives 7279."
+  })
+}

@@ -1,6 +1,7 @@
 // Compares the report on a generated sheet with one that's tallied by hand, as the tutor used to.
 import random
 import ./helpers { Sample, every_attempt, n, question_of }
+import ./number { Digit }
 import ./problem as problems { Answer }
 import ./report
 import ./sheet
@@ -63,20 +64,20 @@ fn ranked_by_hand(exercises: [Exercise]) -> List<Tally> {
   ranked
 }
 
-fn with_commas(numbers: [Int]) -> Text {
-  if numbers.is_empty() { "none" } else { numbers.map(number => "{number}").join(", ") }
+fn with_commas(numbers: [Int], names: [Text]) -> Text {
+  if numbers.is_empty() { "none" } else { numbers.map(number => names[number - 1]).join(", ") }
 }
 
-fn report_by_hand(exercises: [Exercise]) -> List<Text> {
+fn report_by_hand(exercises: [Exercise], names: [Text]) -> List<Text> {
   var lines = List<Text>()
-  for at, exercise in exercises { lines.push("{at + 1}. {marked_alone(exercise)}") }
+  for at, exercise in exercises { lines.push("{names[at]}. {marked_alone(exercise)}") }
 
   counts =
     [": right", ": wrote", ": unanswered"].map(word => lines.count(line => line.contains(word)))
   lines.push("Right: {counts[0]}. Wrong: {counts[1]}. Unanswered: {counts[2]}.")
   for at, tally in ranked_by_hand(exercises) {
     if at == 0 { lines.push("Slips, best supported first:") }
-    (pros, cons) = (with_commas(tally.pros), with_commas(tally.cons))
+    (pros, cons) = (with_commas(tally.pros, names), with_commas(tally.cons, names))
     lines.push(
       "{at + 1}. {tally.slip.label()} (for: {pros}; against: {cons}): {tally.slip.description}"
     )
@@ -88,7 +89,7 @@ fn report_by_hand(exercises: [Exercise]) -> List<Text> {
 test "the report is what I'd get by running each problem alone, and tallying" (page: Page) {
   exercises = page.map(line => line.exercise())
   names = List<Text>.filled_by(page.size, at => "{at + 1}")
-  (said, expected) = (Survey(exercises).summary(names), report_by_hand(exercises))
+  (said, expected) = (Survey(exercises).summary(names), report_by_hand(exercises, names))
   expect said.first_items(expected.size) == expected
 
   ranked = ranked_by_hand(exercises)
@@ -171,4 +172,72 @@ test "other problems for a slip, or more against it, make it no twin" {
 
 test "only a twin of the first slip counts" {
   expect twins_in("58 + 67 = 1115\n156 / 3 = 12") == []
+}
+
+// Labels are short, so that they often repeat, or match another line's number.
+data Label {
+  digits: List<Digit>,
+  letter: Letter?,
+  has_bracket: Bool,
+  before: Spaces,
+  after: Spaces,
+} where digits.size <= 2 and (digits.size > 0 or letter is not none)
+
+type Letter = Int where 0 <= it < 52
+
+table Spaces | typed: Str {
+  no_space   | ""
+  plain      | " "
+  pasted     | "\u{a0}\t\u{202f}"
+}
+
+fn Label.name(self) -> Text {
+  alphabet = "abcdefghijklmnopqrstuvwxyzABCDEFGHIJKLMNOPQRSTUVWXYZ"
+  @digits.map(digit => "{digit}").join("")
+    + if @letter is some(at) { alphabet[at..at + 1] } else { "" }
+}
+
+fn Label.typed(self) -> Text {
+  "{@before.typed}{@name()}{if @has_bracket { ")" } else { "." }}{@after.typed}"
+}
+
+fn Label.could_be_decimal(self) -> Bool {
+  @letter is none and not @has_bracket and @after is :no_space
+}
+
+fn typed_line(exercise: Exercise) -> Text {
+  pupil = exercise.pupil_answer else return "{exercise.problem}"
+  "{exercise.problem} = {pupil}"
+}
+
+type LabeledPage = List<(Label?, Line)> where 1 <= it.size <= 8
+
+test "labels change only the names in the report" (page: LabeledPage) {
+  var plain = "", labeled = "", names = List<Text>()
+  for at, (label, line) in page {
+    typed = typed_line(line.exercise())
+    plain.add("{typed}\n")
+    labeled.add("{label?.typed() else ""}{typed}\n")
+    names.push(label?.name() else "{at + 1}")
+  }
+
+  if page.find_where(((label, _)) => label?.could_be_decimal() else false) is some(at) {
+    refusal: sheet.SheetError? = {
+      _ = sheet.parse(labeled)
+      none
+    } catch e {
+      e
+    }
+
+    expect refusal == :could_be_decimal(at + 1)
+    return
+  }
+
+  (with_labels, without) = (sheet.parse(labeled), sheet.parse(plain))
+  expect with_labels.exercises == without.exercises
+
+  surveyed = Survey(with_labels.exercises)
+  expected = report_by_hand(without.exercises, names)
+  follow_up = surveyed.summary(without.names)[expected.size..]
+  expect surveyed.summary(with_labels.names) == expected + follow_up
 }

@@ -2,6 +2,7 @@
 """Gives the built program very large sheets, and some that leave it little or nothing to ask."""
 import os
 import random
+import re
 import subprocess
 
 rng = random.Random(1)
@@ -30,6 +31,18 @@ for number in range(1, 100_001):
 report = run(lines, "-o", "page.svg").stderr.splitlines()
 assert report[100_000] == f"Right: {100_000 - len(wrong)}. Wrong: {len(wrong)}. Unanswered: 0."
 assert report[100_002].startswith(f"1. smaller-from-larger (for: {', '.join(wrong)}; against: none)")
+
+# With labels that count down, only the names change.
+with open("page.svg", "rb") as saved:
+    picture = saved.read()
+names = [f"{100_000 - at}b" for at in range(100_000)]
+labeled = run([f"{name}){line}" for name, line in zip(names, lines)], "-o", "labeled.svg")
+expected = [f"{name}. {line.partition('. ')[2]}" for name, line in zip(names, report)]
+for line in report[100_000:]:
+    expected.append(re.sub(r"\b\d+(?=[,;)])", lambda number: names[int(number[0]) - 1], line))
+assert labeled.stderr.splitlines() == expected
+with open("labeled.svg", "rb") as saved:
+    assert saved.read() == picture
 
 # No twins have fewer problems that tell them apart than skips-zeros and drops-last-zero. They need
 # a quotient that ends in 0, and has another.
