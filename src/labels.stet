@@ -1,5 +1,6 @@
 // A line of a sheet may begin with the page's own name for its question, such as "9b." or "7)".
 import ./pasting { as_typed }
+import ./problem
 
 const digits = ascii_set("0123456789")
 const marks = ascii_set(".)")
@@ -11,6 +12,21 @@ pub data Labeled { label: Text, rest: Text }
 // mark the pupil on a problem that she wasn't set.
 pub data CouldBeDecimal {}
 
+// The text begins with a label of this size, and then its mark.
+spec fn has_label(text: [u8], size: Int) -> Bool {
+  0 < size < text.size
+    and (every byte in text[..size - 1] { byte is '0'..='9' })
+    and text[size - 1] is '0'..='9' | 'a'..='z' | 'A'..='Z'
+    and text[size] is '.' | ')'
+}
+
+spec fn is_decimal_point(text: [u8], at: Int) -> Bool {
+  0 < at < text.size - 1
+    and (every byte in text[..at] { byte is '0'..='9' })
+    and text[at] == '.'
+    and text[at + 1] is '0'..='9'
+}
+
 fn is_label(text: Str) -> Bool {
   match text.bytes[text.skip(0, digits)..] {
     [] => not text.is_empty()
@@ -21,6 +37,18 @@ fn is_label(text: Str) -> Bool {
 
 // Returns none if the line has no label.
 pub fn split(line: Str) -> Labeled? {
+  spec text = as_typed(line).trim_start().bytes
+  claim fails == any point in 0..text.size { is_decimal_point(text, point) }
+  claim if succeeds and result is some(found) {
+    has_label(text, found.label.size)
+      and found.label == text[..found.label.size]
+      and found.rest == text[found.label.size + 1..].trim_start()
+  }
+
+  claim if succeeds and result is none {
+    every size in 0..text.size { not has_label(text, size) }
+  }
+
   typed = as_typed(line).trim_start()
   at = try typed.bytes.find_in(marks)
   (label, rest) = (typed[..at], typed[at + 1..])
@@ -30,4 +58,12 @@ pub fn split(line: Str) -> Labeled? {
   }
 
   Labeled { label, rest: rest.trim_start() }
+}
+
+// Labels take over no line that's a problem by itself.
+pub proof fn problem_has_no_label(line: Str) {
+  claim if problem.parse(line) returns _ { split(line) returns found and found is none }
+
+  problem.question_has_no(line, '.')
+  problem.question_has_no(line, ')')
 }

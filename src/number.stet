@@ -281,3 +281,12 @@ proof fn without_commas(text: [u8]) {
   filter_all(text[..end], byte => byte != ',')
   if end < text.size { without_commas(text[end + 1..]) }
 }
+
+pub proof fn numeral_lacks(text: [u8], byte: u8) {
+  require byte is not '0'..='9' | ','
+  claim if is_numeral(text) { not text.has(byte) }
+
+  without_commas(text)
+  prove if is_numeral(text) { not text.parts(',').flat_map(each => each).has(byte) }
+  prove if text.has(byte) { text.filter(each => each != ',').has(byte) }
+}

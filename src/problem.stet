@@ -99,6 +99,8 @@ pub Answer is Shown {
 }
 
 fn operation_spelled(sign: Char) -> Operation? {
+  claim if sign is '.' | ')' { result is none }
+
   Operation.all.first_where(operation => operation.spellings.chars.has(sign))
 }
 
@@ -225,4 +227,60 @@ pub fn parse(text: Str) -> Exercise {
 
   answer = parse_answer(typed, problem.operation()) else fail Refusal.bad_answer
   Exercise { problem, pupil_answer: answer }
+}
+
+// A line isn't accepted if it has a label's mark before its equals sign.
+pub proof fn question_has_no(text: Str, mark: u8) {
+  require mark is '.' | ')'
+  claim if parse(text) returns _ { not as_typed(text).cut('=').0.bytes.has(mark) }
+
+  if parse(text) returns _ {
+    question = as_typed(text).cut('=').0
+    mark_is_in_a_term(question, mark)
+    prove every term in terms_in(question) { not term.bytes.has(mark) } by {
+      numeral_has_no(term, mark)
+    }
+  }
+}
+
+proof fn mark_is_in_a_term(text: Str, mark: u8) {
+  require mark is '.' | ')'
+  claim if text.bytes.has(mark) { terms_in(text).any(term => term.bytes.has(mark)) }
+
+  ascii_is_a_char(text, mark)
+  splitting_keeps(text.char_list(), char => operation_spelled(char) is not none, Char(mark))
+  prove every term in terms_in(text) { term.bytes.has(mark) == utf8_chars(term).has(mark) } by {
+    ascii_is_a_char(term, mark)
+  }
+}
+
+proof fn numeral_has_no(text: [u8], mark: u8) {
+  require is_utf8(text), mark is '.' | ')'
+  claim if is_numeral(text.trim()) { not text.has(mark) }
+
+  number.numeral_lacks(text.trim(), mark)
+  utf8_chars_trimmed(text, point => point == mark)
+  ascii_is_a_char(text, mark)
+  ascii_is_a_char(text.trim(), mark)
+}
+
+proof fn ascii_is_a_char(text: [u8], byte: u8) {
+  require is_utf8(text), byte < 128
+  claim text.has(byte) == utf8_chars(text).has(byte)
+  decreases text.size
+
+  if text.size > 0 {
+    utf8_rest(text)
+    ascii_is_a_char(text[utf8_width(text[0])..], byte)
+  }
+}
+
+proof fn splitting_keeps(chars: [Char], is_sign: fn(Char) -> Bool, kept: Char) {
+  claim if chars.has(kept) and not is_sign(kept) {
+    chars.split_where(is_sign).any(term => term.has(kept))
+  }
+
+  decreases chars.size
+
+  if chars.find_where(is_sign) is some(end) { splitting_keeps(chars[end + 1..], is_sign, kept) }
 }

@@ -29,6 +29,19 @@ pub data Sheet { names: List<Text>, exercises: List<Exercise> }
 data Entry { label: Text?, exercise: Exercise }
 
 fn parse_line(line: Str) -> Entry {
+  claim if succeeds {
+    labels.split(line) returns found
+      and result.label == found?.label
+      and problem.parse(found?.rest else line) returns alone
+      and result.exercise == alone
+  }
+
+  // A line that's a problem by itself is read as it was before there were labels.
+  claim if problem.parse(line) returns alone {
+    succeeds and result == Entry { label: none, exercise: alone }
+  }
+
+  proof labels.problem_has_no_label(line)
   labeled = labels.split(line) else return Entry { label: none, exercise: problem.parse(line) }
   Entry { label: labeled.label, exercise: problem.parse(labeled.rest) }
 }
@@ -47,6 +60,7 @@ pub fn parse(text: Str) -> Sheet {
     }
   }
 
+  claim if kept.size > 0 and (every line in kept { parse_line(line) returns _ }) { succeeds }
   claim if fails SheetError.no_problems { kept.size == 0 }
 
   var names = List<Text>(), exercises = List<Exercise>()
