@@ -287,6 +287,4 @@ pub proof fn numeral_lacks(text: [u8], byte: u8) {
   claim if is_numeral(text) { not text.has(byte) }
 
   without_commas(text)
-  prove if is_numeral(text) { not text.parts(',').flat_map(each => each).has(byte) }
-  prove if text.has(byte) { text.filter(each => each != ',').has(byte) }
 }

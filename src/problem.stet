@@ -259,9 +259,6 @@ proof fn numeral_has_no(text: [u8], mark: u8) {
   claim if is_numeral(text.trim()) { not text.has(mark) }
 
   number.numeral_lacks(text.trim(), mark)
-  utf8_chars_trimmed(text, point => point == mark)
-  ascii_is_a_char(text, mark)
-  ascii_is_a_char(text.trim(), mark)
 }
 
 proof fn ascii_is_a_char(text: [u8], byte: u8) {
@@ -269,10 +266,7 @@ proof fn ascii_is_a_char(text: [u8], byte: u8) {
   claim text.has(byte) == utf8_chars(text).has(byte)
   decreases text.size
 
-  if text.size > 0 {
-    utf8_rest(text)
-    ascii_is_a_char(text[utf8_width(text[0])..], byte)
-  }
+  if text.size > 0 { ascii_is_a_char(text[utf8_width(text[0])..], byte) }
 }
 
 proof fn splitting_keeps(chars: [Char], is_sign: fn(Char) -> Bool, kept: Char) {
