@@ -5,7 +5,7 @@ import ./lesson { Lesson }
 import ./pasting
 import ./picture { Picture }
 import ./problem
-import ./sheet
+import ./sheet { Sheet }
 import ./slips { Mistake }
 import ./survey { Survey }
 
@@ -97,16 +97,19 @@ fn sheet_text(file: Path?) -> Text { io.reader_or_stdin(file).read_all().utf8_lo
 
 fn run_sheet(file: Path?, options: Options) -> u8 {
   // Nothing is printed or saved until the whole sheet has been read and accepted.
-  claim before show_sheet(surveyed, names, _) {
+  claim before show_sheet(surveyed, shown_names, _) {
     any sheet_text(_) returned text {
       sheet.parse(text) returns page
         and surveyed.marks.map(marked => marked.exercise) == page.exercises
-        and names == page.names
+        and shown_names == page.names
     }
   }
 
   text = sheet_text(file) catch e { return stop(bad_input, "{e}") }
-  page = sheet.parse(text) catch refusal { return stop(bad_input, refusal.message()) }
+  Sheet { names, exercises } = sheet.parse(text) catch refusal {
+    return stop(bad_input, refusal.message())
+  }
+
   if (file, options.out?.path()) is (some(read), some(saved)) {
     is_same = io.is_same_file(read, saved) catch e { return stop(output_lost, "{e}") }
     if is_same {
@@ -114,7 +117,7 @@ fn run_sheet(file: Path?, options: Options) -> u8 {
     }
   }
 
-  surveyed = Survey(page.exercises)
+  surveyed = Survey(exercises)
   if options.replay is some(rank) and rank > surveyed.ranked.size {
     return stop(
       bad_input,
@@ -122,7 +125,7 @@ fn run_sheet(file: Path?, options: Options) -> u8 {
     )
   }
 
-  show_sheet(surveyed, page.names, options) catch e { return stop(output_lost, "{e}") }
+  show_sheet(surveyed, names, options) catch e { return stop(output_lost, "{e}") }
   0
 }
 
