@@ -46,6 +46,20 @@ The picture replays the first slip, in the first problem that's for it. `--repla
 
 A sheet of 100,000 short problems takes about a second. Finding what to ask takes at most a fraction of a second, unless the sheet already has thousands of the problems that would do.
 
+### The page's own question numbers
+A line may begin with a label: some digits, one letter, or digits and then one letter, followed at once by `.` or `)`. The report then calls the problem by that label. A line with none is called by its place among all the problems. Labels may repeat or be out of order.
+
+    $ printf '4. 503 - 278 = 325\n7) 801 - 345 = 456\n9b.4003 - 1278 = 3725\n' | out/arithmetic --sheet - --text
+    4. 503 − 278 = 225: wrote 325 (zero-becomes-nine; nines-for-free)
+    7. 801 − 345 = 456: right
+    9b. 4003 − 1278 = 2725: wrote 3725 (nines-for-free)
+    Right: 1. Wrong: 2. Unanswered: 0.
+    Slips, best supported first:
+    1. nines-for-free (for: 4, 9b; against: 7): Borrows across zeros, but doesn't reduce the digit beyond them.
+    2. zero-becomes-nine (for: 4; against: 7, 9b): Borrows from a 0 by making it 9, and goes no further left.
+
+Spaces around a label are optional, with one exception. `4.503 - 278` could begin with a decimal, as `2.5 x 4` does, so it's refused. Type `4. 503 - 278` or `4)503 - 278`.
+
 ## The slips
 [src/slips.stet](src/slips.stet) describes each one.
 
@@ -75,7 +89,9 @@ The proofs cover numbers of any length. They don't rule out running out of memor
 | **What's printed** for one problem is that problem and its exact answer in decimal, then the verdict, then a numbered line for each blamed slip. With `--text`, nothing else goes to standard output. | The signs that are printed, the words that place a lapse in its column, and the rest of the wording. |
 | **What's drawn** for one problem is the script of the correct working, and beside it that of the blamed slip which was asked for, headed as it is in the list. | Making a script from a working, writing it as SVG to the right file, and holding back that heading and the list until the pause. |
 | **The pause** lasts 5 seconds, and begins as the first step ends in which the two scripts say, highlight or draw different things. They keep in step until then, and neither starts a step during it. | That a step's strokes fit in its time, that the SVG has these times, and which squares are ringed, at the pause and at the end. |
-| **A sheet's problems** are the lines that aren't skipped, in order, each read as it is alone. Nothing is shown unless all are accepted. Each gets the answer, verdict and slips that it gets alone. | Which lines are skipped, that a good sheet is accepted, the line that a refusal names, the totals, the report's wording, and which problem and slip are drawn. |
+| **A sheet's problems** are the lines that aren't skipped, in order, each read after any label as it is alone. Nothing is shown unless all are accepted. Each gets the answer, verdict and slips that it gets alone. | Which lines are skipped, that a good sheet with labels is accepted, the line that a refusal names, the totals, the report's wording, and which problem and slip are drawn. |
+| **A label** is taken just when a line begins with one, unless its full stop could be a decimal point, and then the sheet is refused. A problem's line in the report begins with its label, or else its place. The marks and the ranking come from the problems alone. | Which characters are pasted spaces, and the names in the lists for and against a slip. The code that suggests a problem and draws is never given the labels, but it's only tested that they change nothing there. |
+| **A sheet with no labels** is accepted if it has a problem, and each line that isn't skipped is accepted alone. No such line is mistaken for one with a label or a decimal, so it keeps its problem and its number. | That the rest of its report is worded as before. |
 | **The ranking** has each slip with a problem for it, and no other, with just the problems that are for and against it. It goes by most for, then fewest against, then the catalog. Shuffling the marked problems changes no rank or count. | |
 | **The suggested problem** isn't on the sheet, and has two numbers of at most four digits. With either habit's answer, it's for that slip and against the other. The search gives up only if no such problem gets past a quick test of whether both habits could go wrong in it. | That the quick test drops no problem that would do, the choice of the twin and the operation, and printing the line. |
 
@@ -85,7 +101,7 @@ The proofs cover numbers of any length. They don't rule out running out of memor
 - [Each caption](src/captions.tests) speaks of the highlighted digits, says what's then written, and has its sums right, apart from the slip that it acts out.
 - [The SVG is read back](src/picture.tests), and has each word and stroke of the script, in its place and at its time. Its frames have the right rings, headings and list, before the pause, during it and at the end.
 - [Every habit and lapse is replayed](src/lesson.tests) and narrated, in problems with 42 rows or columns too.
-- [A sheet's report](src/survey.tests) is compared with a tally of its problems, run one by one, and the suggested problem is added with each answer. [Every two slips](src/follow_up.tests) that could be twins are told apart. [A script](test/sheets.py) tries 100,000 problems, and sheets that leave just one problem to ask, or none.
+- [A sheet's report](src/survey.tests) is compared with a tally of its problems, run one by one, with labels and without, and the suggested problem is added with each answer. [Every two slips](src/follow_up.tests) that could be twins are told apart. [A script](test/sheets.py) tries 100,000 problems, with labels and without, and sheets that leave just one problem to ask, or none.
 - [A script](test/pictures.py) compares the built program's answers with Python's, on up to 100,000 digits. [Another](test/speed.py) checks that finding many lapses takes about as long as finding none.
 
 **Checked on every run:** indexes and overflow, and that a replayed slip parts from the correct working somewhere. A failed check ends the program with code 101.
