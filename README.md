@@ -76,30 +76,36 @@ Spaces around a label are optional, with one exception. `4.503 - 278` could begi
 Each is tried as a habit, made at every chance, except that only adds-rows-without-carries and never-carries spoil a multiplication's final addition. forgets-carries and forgets-to-reduce are also tried as a lapse in a single column.
 
 ## How sure it is
-The proofs cover numbers of any length. They don't rule out running out of memory. Apart from the one on replays, they speak of runs that finish, and don't rule out a failed check.
+The proofs cover numbers of any length. They say what's true of a run that finishes. They don't rule out running out of memory or, except where the table says so, stopping at a failed check.
 
-| Proved | Where the proof stops, and tests take over |
+The proofs in the table leave out four jobs, which are only tested:
+- **Taking in the text:** reading a sheet's file, and which characters count as signs, pasted spaces and byte-order marks.
+- **Accepting and refusing:** that the command goes on to show a problem or a sheet that it has accepted, and the reason and line number that a refusal gives.
+- **Printing a sheet's report.** Its answers, verdicts, slips, ranking and suggested problem are proved as they're worked out. That the report then prints them faithfully is only tested, as are its totals.
+- **Drawing:** turning a working into captions and marks on the paper, and saving those as an SVG, with the right timing and without a failed check.
+
+| Proved | Also only tested |
 |-|-|
-| **Reading.** The numbers that are worked are those that were typed, in their order, and so are the pupil's answer and remainder. A well-formed line is accepted, unless it goes below zero or divides by zero. A comma is taken only where it could mark thousands. | Which characters are signs, pasted spaces and byte-order marks, the cutting of the line at them, the words for "remainder", which reason a refusal gives, and that the command goes on to show each line that's accepted. |
+| **Reading.** The numbers that are worked are those that were typed, in their order, and so are the pupil's answer and remainder. A well-formed problem is accepted, unless it goes below zero or divides by zero. A comma is taken only where it could mark thousands. | Cutting the line at its signs, and the words for "remainder". |
 | **The answer** of the correct working is exact. A division's remainder is exact too, and less than the divisor. | |
-| **Each step** of the correct working is right: a column's total, digit and carry, a borrow's before and after, a row of a multiplication, and a division's part, digit, product and leftover. | Turning those steps into captions and marks on the paper. |
+| **Each step** of the correct working is right: a column's total, digit and carry, a borrow's before and after, a row of a multiplication, and each step of a long division. | |
 | **The verdict.** The pupil's answer is called right if it's exact, and only then. | |
-| **The blame.** A slip is blamed only if working the problem with it gives the pupil's answer, remainder included. Every habit that gives her wrong answer is listed. So is every lapse in one column, unless its slip as a habit makes the very same working. Nothing is listed twice. | These go by the program's own replay of a slip. That the replay does what the slip's description says is only tested, as is the order of the list. |
-| **The replay.** Working the problem with any blamed slip or lapse comes to an end, fails no check, and gives the pupil's answer. | That narrating and drawing that working fail no check. |
-| **What's printed** for one problem is that problem and its exact answer in decimal, then the verdict, then a numbered line for each blamed slip. With `--text`, nothing else goes to standard output. | The signs that are printed, the words that place a lapse in its column, and the rest of the wording. |
-| **What's drawn** for one problem is the script of the correct working, and beside it that of the blamed slip which was asked for, headed as it is in the list. | Making a script from a working, writing it as SVG to the right file, and holding back that heading and the list until the pause. |
-| **The pause** lasts 5 seconds, and begins as the first step ends in which the two scripts say, highlight or draw different things. They keep in step until then, and neither starts a step during it. | That a step's strokes fit in its time, that the SVG has these times, and which squares are ringed, at the pause and at the end. |
-| **A sheet's problems** are the lines that aren't skipped, in order, each read after any label as it is alone. Nothing is shown unless all are accepted. Each gets the answer, verdict and slips that it gets alone. | Which lines are skipped, that a good sheet with labels is accepted, the line that a refusal names, the totals, the report's wording, and which problem and slip are drawn. |
-| **A label** is taken just when a line begins with one, unless its full stop could be a decimal point, and then the sheet is refused. A problem's line in the report begins with its label, or else its place. The marks and the ranking come from the problems alone. | Which characters are pasted spaces, and the names in the lists for and against a slip. The code that suggests a problem and draws is never given the labels, but it's only tested that they change nothing there. |
-| **A sheet with no labels** is accepted if it has a problem, and each line that isn't skipped is accepted alone. No such line is mistaken for one with a label or a decimal, so it keeps its problem and its number. | That the rest of its report is worded as before. |
-| **The ranking** has each slip with a problem for it, and no other, with just the problems that are for and against it. It goes by most for, then fewest against, then the catalog. Shuffling the marked problems changes no rank or count. | |
-| **The suggested problem** isn't on the sheet, and has two numbers of at most four digits. With either habit's answer, it's for that slip and against the other. The search gives up only if no such problem gets past a quick test of whether both habits could go wrong in it. | That the quick test drops no problem that would do, the choice of the twin and the operation, and printing the line. |
+| **The blame.** A slip is blamed only if working the problem with it gives the pupil's answer, remainder included. Every habit that gives her wrong answer is listed. So is every lapse in one column, unless the same slip as a habit makes the very same working. Nothing is listed twice. | That the program makes each slip as its description says, and the order of the list. |
+| **The replay.** Working the problem with any blamed slip comes to an end, fails no check, and gives the pupil's answer. | |
+| **What's printed** for one problem is that problem and its exact answer, then the verdict, then a numbered line for each blamed slip. With `--text`, that's what goes to standard output. | The signs that are printed, the words that place a lapse in its column, and the rest of the wording. |
+| **What's drawn** for one problem is the correct working, and beside it the working of the blamed slip that was asked for, under that slip's name. | That the name and the list of slips are hidden until the pause. |
+| **The pause** lasts 5 seconds. It comes just after the first step in which the two sides say, highlight or draw different things. They keep in step until then, and neither starts a step during it. | That each step is fully drawn in its time, and which squares are ringed. |
+| **A sheet** is shown only if every line is skipped or accepted. Its problems keep their order, and each gets the answer, verdict and slips that it gets alone. | Which lines are skipped, and which problem and slip are drawn. |
+| **Labels.** A label at the start of a line is read as one, and nothing else is. If its full stop could be a decimal point, the sheet is refused. A problem's line in the report begins with its label, or else its place on the sheet. Labels change no verdict, slip or ranking. | That a good sheet with labels is accepted, the labels in the lists for and against a slip, and that labels change neither the suggested problem nor the picture. |
+| **A sheet with no labels** is accepted if it has a problem, and each line that isn't skipped would be accepted alone. No such line is mistaken for one with a label or a decimal, so it keeps its problem and its number. | That its report is worded as it was before there were labels. |
+| **The ranking** has each slip with a problem for it, and no other, with just the problems that are for and against it. It goes by most for, then fewest against, then the catalog's order. Shuffling the problems changes no rank or count. | |
+| **The suggested problem** isn't on the sheet, and has two numbers of at most four digits. With either slip's answer, it's for that slip and against the other. The search finds such a problem if there is one, apart from those that a shortcut skips. | That the shortcut skips no problem that would do, and the choice of the twin and the operation. |
 
 **How the rest is tested,** mostly on generated problems with numbers of up to six digits, and on a few longer ones:
 - Each slip, and the whole list of blame, is compared with a [model](src/model.tests) that shares no code with the written methods. It was written from the same descriptions, and not from real pupils' work.
 - For the correct working and for each mistake, [the finished paper](src/paper.tests) has every digit of the working in its square, with no other digit, and none written over another.
 - [Each caption](src/captions.tests) speaks of the highlighted digits, says what's then written, and has its sums right, apart from the slip that it acts out.
-- [The SVG is read back](src/picture.tests), and has each word and stroke of the script, in its place and at its time. Its frames have the right rings, headings and list, before the pause, during it and at the end.
+- [The SVG is read back](src/picture.tests), and has each caption and mark of the working, in its place and at its time. Its frames have the right rings, headings and list, before the pause, during it and at the end.
 - [Every habit and lapse is replayed](src/lesson.tests) and narrated, in problems with 42 rows or columns too.
 - [A sheet's report](src/survey.tests) is compared with a tally of its problems, run one by one, with labels and without, and the suggested problem is added with each answer. [Every two slips](src/follow_up.tests) that could be twins are told apart. [A script](test/sheets.py) tries 100,000 problems, with labels and without, and sheets that leave just one problem to ask, or none.
 - [A script](test/pictures.py) compares the built program's answers with Python's, on up to 100,000 digits. [Another](test/speed.py) checks that finding many lapses takes about as long as finding none.
