@@ -37,6 +37,28 @@ Options is cli.Cli {
 const bad_input: u8 = 2
 const output_lost: u8 = 3
 
+// Nothing is saved over the file that --sheet names, or over a regular file on standard input.
+claim never uses files except [files.read, io.save_or_print]
+
+claim before io.save_or_print(out, _) {
+  if out is some(saved) { is_not_the_sheet(saved) and is_not_redirected(saved) }
+}
+
+spec fn is_not_the_sheet(saved: Path) -> Bool {
+  any cli.read<Options>(_, _, _, _, _) returned given {
+    if given.sheet?.path() is some(read) { io.is_same_file(read, saved) returned false }
+  }
+}
+
+spec fn is_not_redirected(saved: Path) -> Bool {
+  io.is_same_file(standard_input(), saved) returned false or any io.stat(path) returned found {
+    path == standard_input() and found?.kind is not some(:file)
+  }
+}
+
+// `Stdin.stat_file` would miss a file that's partly read, or open for writing too.
+fn standard_input() -> Path { "/dev/stdin" }
+
 fn typed_text(words: [Text]) -> Text {
   claim if succeeds {
     if words.size == 1 and words[0] == "-" {
