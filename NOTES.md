@@ -1,7 +1,7 @@
 # Notes
 
 ## Open questions about the spec
-- **Is `4.503 - 278` question 4, or a decimal?** The ticket makes the space after a label optional. But then `2.5 x 4 = 10` would be worked as question 2, 5 × 4, and her right answer called wrong, against rules 1 and 4. Nothing tells the two apart, so a line that begins with digits, a full stop and at once another digit is still refused, and the message says to add a space. `4. 503`, `4)503` and `4b.503` are all taken.
+None.
 
 ## Rules that must always hold
 1. The working that's shown as correct is of the problem that I typed, and is exact in every step, however many digits there are, remainder included.
@@ -17,6 +17,7 @@
 11. When I add the suggested problem with either answer, it's for that slip and against the other.
 12. Labels change only the names in the report, and never the ranking, the suggested problem or the picture.
 13. Every sheet that was accepted before there were labels keeps its report.
+14. `-o` never saves over a file that I gave as input, by name or by redirection.
 
 ## Other rules that a user would notice
 - Numbers are whole. A subtraction that would go below zero is refused.
@@ -44,10 +45,10 @@
 - Once both have finished, a ring goes if its squares have the same figures and crossing out on both sides. A placeholder 0 differs from a pencil 0, so 45 × 26 = 360 keeps its ring. Ruled lines and the answer's box don't keep one. If none is left, the line about red rings isn't shown.
 - In long division, each product and each subtraction is one step, with no carries or borrows shown.
 - An option's value may be joined to its letter, as in `-oFILE` and `-r2`. The price is that a pasted problem may need quotes, if it's used with `-o`.
-- A line of a sheet may begin with a label: some digits, one letter from a to z in either case, or digits and then one letter, followed at once by `.` or `)`. Spaces before it and after the mark are optional, except in the open question's case. A label with no problem is a bad line, and a problem that's given alone takes no label.
+- A line of a sheet may begin with a label: some digits, one letter from a to z in either case, or digits and then one letter, followed at once by `.` or `)`. Spaces before it and after the mark are optional, except that a line which begins with digits, a full stop and at once another digit is refused, since it could be a decimal. A label with no problem is a bad line, and a problem that's given alone takes no label.
 - The report calls a problem by its label, as typed, or else by its place among all of the sheet's problems. Names may repeat or be out of order, and the lists for and against a slip keep the sheet's order.
 - After any label and its spaces, a line is read as a problem is alone. So a byte-order mark may begin any line, and the problem after a label. Tabs and pasted spaces count as spaces, in a blank line, around a label and before a `#`. A `#` after a label or a problem isn't a comment.
-- `-o` may not name the sheet itself. That's refused, with exit code 2.
+- `-o` may not name a regular file that standard input is redirected from, even if the problem or the sheet comes from elsewhere. A terminal or /dev/null may be both input and output.
 - A sheet's first bad line refuses all of it, and is named by its number in the file. A sheet with no problems is refused too.
 - A problem is for each slip that it lists, as a habit or a lapse, and counts once. Any other answered problem is against a slip whose habit would give a wrong answer there.
 - Slips with a problem for them are ranked by most for, then fewest against, then the catalog's order.

@@ -21,6 +21,8 @@ Open the SVG in a browser. Carries float to the next column, and each borrowed t
 
 A problem may be pasted from a document, with its no-break or thin spaces. Put it in quotes if you use `-o`, which fails when an argument begins with `-` and such a space.
 
+`-o` won't save over the file that `--sheet` names, or one that standard input is redirected from, by any path or link. But a pipe hides where its text came from, so `cat page.txt | out/arithmetic --sheet - -o page.txt` does replace page.txt.
+
 The findings go to standard error, except with `--text`. The exit code is 2 if the problem, the sheet or an option is refused, 3 if the output can't be written, and otherwise 0, even for a wrong answer. A closed pipe ends it with 141.
 
 Numbers are whole, and may be of any length. Multiplication and division take time and memory in proportion to the second number's length times the longer one's: 1,000 digits by 1,000 makes a 660 MB picture in 4 seconds, and 5,000 by 5,000 needs 3 GB of memory even with `--text`. So put the shorter factor second: 7 times a number of 10,000 digits needs 1 GB, and the other way round needs next to nothing.
@@ -42,7 +44,7 @@ Put a problem on each line of a file, and give `--sheet FILE` in place of a prob
 
 A problem is *for* each slip that it lists. Any other answered problem is *against* a slip whose habit would have given a wrong answer there. The last line appears if the first slip has a twin, with the same problems for it and as many against.
 
-The picture replays the first slip, in the first problem that's for it. `--replay 2` takes the second slip in the ranking. With no slip ranked, it shows the first wrong problem, or else the first. `-o` won't save it over the file that `--sheet` names.
+The picture replays the first slip, in the first problem that's for it. `--replay 2` takes the second slip in the ranking. With no slip ranked, it shows the first wrong problem, or else the first.
 
 A sheet of 100,000 short problems takes about a second. Finding what to ask takes at most a fraction of a second, unless the sheet already has thousands of the problems that would do.
 

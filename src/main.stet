@@ -75,6 +75,25 @@ fn stop(exit_code: u8, message: Str) -> u8 {
   io.report(exit_code, "arithmetic: {system.unquoted_line(message)}")
 }
 
+// What to call the input that --out names, if it names one.
+fn input_at_risk(options: Options) -> Literal? {
+  saved = try options.out?.path()
+  if options.sheet?.path() is some(read) and io.is_same_file(read, saved) { return "the sheet" }
+
+  // A terminal or /dev/null loses nothing by being written to.
+  if io.stat(standard_input())?.kind is some(:file) and io.is_same_file(standard_input(), saved) {
+    return "the file that's on standard input"
+  }
+
+  none
+}
+
+// Returns none if saving the picture would lose no input.
+fn stop_to_keep_input(options: Options) -> u8? {
+  at_risk = input_at_risk(options) catch e { return stop(output_lost, "{e}") }
+  stop(bad_input, "--out would save the picture over {try at_risk}")
+}
+
 fn show(taught: Lesson, replayed: Mistake?, options: Options) {
   proved require if replayed is some(mistake) { taught.blamed().has(mistake) }
   claim if succeeds and options.text { io.printed() == "{taught.summary().join("\n")}\n" }
@@ -132,12 +151,7 @@ fn run_sheet(file: Path?, options: Options) -> u8 {
     return stop(bad_input, refusal.message())
   }
 
-  if (file, options.out?.path()) is (some(read), some(saved)) {
-    is_same = io.is_same_file(read, saved) catch e { return stop(output_lost, "{e}") }
-    if is_same {
-      return stop(bad_input, "--out would save the picture over the sheet")
-    }
-  }
+  if stop_to_keep_input(options) is some(exit_code) { return exit_code }
 
   surveyed = Survey(exercises)
   if options.replay is some(rank) and rank > surveyed.ranked.size {
@@ -181,6 +195,8 @@ fn main() -> u8 {
 
   typed = typed_text(options.words) catch e { return stop(bad_input, "{e}") }
   exercise = problem.parse(typed) catch refusal { return stop(bad_input, refusal.message) }
+  if stop_to_keep_input(options) is some(exit_code) { return exit_code }
+
   taught = Lesson(exercise)
   blamed = taught.blamed()
   if options.replay is some(rank) and rank > blamed.size {
