@@ -472,3 +472,44 @@ test "labels change neither the picture nor the suggested problem" with scenario
       == "To tell them apart, ask 7008 − 729: zero-becomes-nine gives 6379, and nines-for-free gives 7279."
   })
 }
+
+test "a second sheet is refused, and the first isn't saved over" with scenarios {
+  with_tool(() => {
+    monday = "45 + 38 = 73\n68 + 7 = 75\n"
+    write_file("monday.txt", monday)
+    write_file("tuesday.txt", "503 - 278 = 325\n")
+    first = each("--sheet monday.txt", "--sheet=monday.txt", "--sheet -")
+    second = each("--sheet tuesday.txt", "--sheet=monday.txt", "--sheet -")
+    expect run_command("{first} {second} {each("-o monday.txt", "--text", "")}", input: monday)
+      == refused("--sheet was given twice (see --help)")
+    expect read_file("monday.txt") == monday
+  })
+}
+
+test "so is a second --out or --replay, in any spelling" with scenarios {
+  with_tool(() => {
+    line = each("503 - 278 = 325", "--sheet -")
+    for first in ["-o a.svg", "-oa.svg", "--out a.svg", "--out=b.svg"] {
+      for second in ["-o b.svg", "--out b.svg"] {
+        expect run_command("{first} {line} {second}", input: "503 - 278 = 325")
+          == refused("--out was given twice (see --help)")
+      }
+    }
+
+    for first in ["-r 1", "-r1", "--replay 1", "--replay=2"] {
+      for second in ["-r 2 -o a.svg", "--replay 2 --text", "-tr2"] {
+        expect run_command("{first} {line} {second}", input: "503 - 278 = 325")
+          == refused("--replay was given twice (see --help)")
+      }
+    }
+
+    expect read_file("a.svg") is none and read_file("b.svg") is none
+  })
+}
+
+test "--text may be repeated, since that replaces nothing" with scenarios {
+  with_tool(() => {
+    expect run_command("1 + 2 {each("-t --text", "-tt")}")
+      == CommandResult { stdout: "1 + 2 = 3\n" }
+  })
+}
