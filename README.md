@@ -19,6 +19,8 @@ Open the SVG in a browser. Carries float to the next column, and each borrowed t
     out/arithmetic 347 x 26 = 2776 --text                   # the findings, with no picture
     echo '12 * 34' | out/arithmetic - --text                # from standard input
 
+A second `--sheet`, `--out` or `--replay` is refused.
+
 A problem may be pasted from a document, with its no-break or thin spaces. Put it in quotes if you use `-o`, which fails when an argument begins with `-` and such a space.
 
 `-o` won't save over the file that `--sheet` names, or one that standard input is redirected from, by any path or link. But a pipe hides where its text came from, so `cat page.txt | out/arithmetic --sheet - -o page.txt` does replace page.txt.

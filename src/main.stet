@@ -188,7 +188,7 @@ fn main() -> u8 {
   }
 
   options = with Env = pasting.Arguments {} {
-    cli.read<Options>("arithmetic") catch e { return cli.report(e) }
+    cli.read<Options>("arithmetic", reject_repeats: true) catch e { return cli.report(e) }
   }
 
   if options.sheet is some(file) { return run_sheet(file.path(), options) }
