@@ -202,6 +202,29 @@ test "a placeholder 0 stays ringed where the pupil has a 0 in pencil" {
   expect frame(svg, 1h).contains("red rings")
 }
 
+// The pupil's caption in a frame.
+fn pupils_caption(seen: Str) -> Text {
+  card = seen.cut_text(`<g class="pupil"`).1 else panic("there's no pupil's card")
+  lines = card.split('<').filter(tag => tag.starts_with(`text class="words"`))
+  lines.map(tag => words_in("<{tag}")).join("")
+}
+
+test "a pupil who goes column by column isn't stopped at a 0 in the ones, which she gets right" {
+  (line, replay, step, ringed) = each(
+    ("34 x 20 = 60", 1, "3 × 2 = 6. Write 6.", "6"),
+    ("50 x 20 = 100", 2, "5 × 2 = 10. Write 10.", "10"),
+    ("205 x 30 = 600", 1, "0 × 3 = 0. Write 0.", "0"),
+    ("34 x 200 = 600", 1, "3 × 0 = 0. Write 0.", "0"),
+  )
+  taught = Lesson(problems.parse(line))
+  drawn = taught.picture(taught.blamed()[replay - 1])
+  (svg, times) = (drawn.svg(), drawn.parting?.times else panic("a replay parts"))
+  expect pupils_caption(frame(svg, times.pause_start)) == unspaced(step)
+  for time in [times.pause_start, times.end + 1h] {
+    expect sides(svg, time).map(side => side.ringed().join("")) == ["", ringed]
+  }
+}
+
 // A picture for each slip that's blamed for one of the answers that a pupil might get.
 fn replays(sample: Sample, choice: u8) -> List<Picture> {
   taught = lesson_on(sample, choice)
