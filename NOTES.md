@@ -9,7 +9,7 @@ None.
 3. Every slip in the catalog that gives her answer is listed, and only once.
 4. A right answer is never called wrong or blamed on a slip, and a wrong one is never called right.
 5. The digits and captions in the picture are those of the working, and no digit is written over another. The pupil's working is that of the slip which its heading names.
-6. The animation pauses at the first step where the two workings differ, and not before.
+6. The animation pauses at the first step where the two workings differ, and never before the pupil's first wrong step.
 7. Every listed slip can be replayed, and ends in her answer.
 8. A new slip takes nothing away: every problem that was accepted keeps its answer and its old slips, in their order.
 9. Each problem gets the same answer, verdict and slips on a sheet as alone.
@@ -41,6 +41,7 @@ None.
 - If the answer is right, or no slip fits, only the correct working is drawn, with the verdict under it.
 - Until the pause begins, the pupil's side is headed "The pupil's working", and the list of slips is hidden. The verdict above that list is shown from the start.
 - Two steps differ if they use different digits, even if they write the same. Then the digits that they use are ringed.
+- Multiplying by 0 takes one step. Beside column-by-column, the correct working takes its first row a digit at a time instead, and still writes just one 0.
 - After the pause, which lasts 5 seconds, the pupil's working finishes first, and then the correct one.
 - Once both have finished, a ring goes if its squares have the same figures and crossing out on both sides. A placeholder 0 differs from a pencil 0, so 45 × 26 = 360 keeps its ring. Ruled lines and the answer's box don't keep one. If none is left, the line about red rings isn't shown.
 - In long division, each product and each subtraction is one step, with no carries or borrows shown.

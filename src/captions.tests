@@ -75,6 +75,7 @@ fn Viewer.hears_carrying(edit self, said: Sentence, seen: [Int], beat: Beat) -> 
       pencil == digit and carry is none and total == digit * 10
     ("Write #, and carry nothing", [digit]) =>
       @slip is not none and pencil == digit and carry is none and digit == total % 10
+    ("Write nothing, as the row is still #", [0]) => total == 0 and beat.strokes.is_empty()
     ("Now multiply by #, starting in the ones column", [digit]) =>
       @slip is some(:no_placeholders) and seen == [digit]
     (form, [digit, .., zeros]) if form.starts_with("The # is in ") => seen == [digit]
@@ -230,7 +231,9 @@ fn check_captions(problem: Problem) {
   for attempt in every_attempt(problem) {
     slip = attempt.mistake?.slip
     var viewer = Viewer { problem, answer: "{attempt.worked.answer()}", slip }
-    for beat in narration.narrate(problem, attempt.worked, slip).beats { viewer.watch(beat) }
+    for beat in narration.narrate(problem, attempt.worked, slip, attempt.beside).beats {
+      viewer.watch(beat)
+    }
   }
 }
 

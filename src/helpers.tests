@@ -60,13 +60,18 @@ pub fn every_lapse(problem: Problem) -> List<Mistake> {
   lapses
 }
 
-// A working, and the mistake that it was made with, if any.
-pub data Attempt { worked: Working, mistake: Mistake? }
+// A working, and the mistake that it was made with, if any. `beside` is as for `narrate`.
+pub data Attempt { worked: Working, mistake: Mistake?, beside: Slip? = none }
 
-// The correct working, and every other one that a mistake in the catalog makes.
+// The correct working, in each way that it's told, and every other one that a mistake in the
+// catalog makes.
 pub fn every_attempt(problem: Problem) -> List<Attempt> {
   correct = working.correct(problem)
   var attempts: List<Attempt> = [Attempt { worked: correct, mistake: none }]
+  if problem is :multiply(_, _) {
+    attempts.push(Attempt { worked: correct, mistake: none, beside: :column_by_column })
+  }
+
   for mistake in Slip.all.map(slip => Mistake { slip }) + every_lapse(problem) {
     worked = working.mistaken(problem, mistake) else continue
     if worked != correct { attempts.push(Attempt { worked, mistake }) }

@@ -88,7 +88,8 @@ pub fn Lesson.picture(self, replayed: Mistake?) -> Picture {
   claim result.panels.size == if replayed is none { 1 } else { 2 }
   claim result.panels[0].role is :correct
     and result.panels[0].heading == "The correct working"
-    and result.panels[0].paper == narration.narrate(@exercise.problem, @correct)
+    and result.panels[0].paper
+      == narration.narrate(@exercise.problem, @correct, beside: replayed?.slip)
 
   // The second panel acts out a mistake that gives the pupil's answer, and is headed as it's
   // listed.
@@ -110,7 +111,7 @@ pub fn Lesson.picture(self, replayed: Mistake?) -> Picture {
   problem = @exercise.problem
   title = "{problem}"
   heading = "The correct working"
-  paper = narration.narrate(problem, @correct)
+  paper = narration.narrate(problem, @correct, beside: replayed?.slip)
   mistake = replayed else {
     starts = timeline.alone(paper)
     return Picture {

@@ -159,7 +159,7 @@ fn expected(problem: Problem, worked: Working, slip: Slip?) -> Page {
 fn check_pages(problem: Problem) {
   for attempt in every_attempt(problem) {
     slip = attempt.mistake?.slip
-    expect finished(narration.narrate(problem, attempt.worked, slip))
+    expect finished(narration.narrate(problem, attempt.worked, slip, attempt.beside))
       == expected(problem, attempt.worked, slip)
   }
 }

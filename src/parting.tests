@@ -10,7 +10,10 @@ import ./working
 fn both_papers(problem: Problem, mistake: Mistake) -> (Script, Script)? {
   (correct, mistaken) = (working.correct(problem), try working.mistaken(problem, mistake))
   if mistaken.answer() == correct.answer() { return none }
-  (narration.narrate(problem, correct), narration.narrate(problem, mistaken, mistake.slip))
+  (
+    narration.narrate(problem, correct, beside: mistake.slip),
+    narration.narrate(problem, mistaken, mistake.slip),
+  )
 }
 
 // What each working says where they part.
@@ -43,6 +46,8 @@ test "they part at a slip that happens to write the right digit" {
 }
 
 test "they're at the same step when they part" {
+  expect at_parting("34 x 20", :column_by_column)
+    == "3 × 0 = 0. Write nothing, as the row is still 0. | 3 × 2 = 6. Write 6."
   expect at_parting("340 x 20", :times_zero_is_same) == "340 × 0 = 0. | 340 × 0 = 340."
   expect at_parting("125 / 25", :stops_early)
     == "25 doesn't go into 12. Write nothing, and move on. | 25 doesn't go into 12. Write 0."

@@ -57,10 +57,15 @@ fn work_row(
   at: Size,
   y: Int,
   slip: Slip?,
+  beside: Slip?,
 ) {
   row = working.rows[at]
   factor = working.bottom.digits[at]
-  if is_one_step(row.line, factor, slip) {
+  is_whole = is_one_step(row.line, factor, slip)
+
+  // A pupil who goes column by column gets the ones right, so they need a step of their own.
+  is_split = is_whole and at == 0 and beside is some(:column_by_column)
+  if is_whole and not is_split {
     caption = "{working.top} × {factor} = {row.line.number}."
     focus = [script.span_of(working.top, cell_at(0, 0)), cell_at(at, 1).span()]
     strokes = script.write_number(row.line.number, cell_at(row.shift, y), :pencil)
@@ -75,6 +80,11 @@ fn work_row(
     if carried > 0 { focus.push(cell_at(place, carries.y).span()) }
 
     product = product_in_words(working, pair, carried, column.total, slip)
+    if is_split and place > 0 {
+      paper.add(Beat { caption: "{product} Write nothing, as the row is still 0.", focus })
+      continue
+    }
+
     carry_cell = cell_at(place + 1, carries.y)
     caption = "{product} {columns.what_is_written(column)}"
     paper.add(Beat { caption, focus, strokes: pencil.settle(column, carry_cell) })
@@ -83,7 +93,7 @@ fn work_row(
   }
 }
 
-pub fn narrate(working: Working, slip: Slip?) -> Script {
+pub fn narrate(working: Working, slip: Slip?, beside: Slip?) -> Script {
   factors = [working.top, working.bottom]
   width = working.top.width() + working.bottom.width()
   var paper = Script {
@@ -97,7 +107,7 @@ pub fn narrate(working: Working, slip: Slip?) -> Script {
   for at, addend in working.total.addends {
     y = first_y + at
     if at > 0 { paper.add(begin_row(edit carries, working, at, y)) }
-    work_row(edit paper, edit carries, working, at, y, slip)
+    work_row(edit paper, edit carries, working, at, y, slip, beside)
     rows.push(Placed { number: addend, y })
   }
 
