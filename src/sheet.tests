@@ -59,3 +59,61 @@ test "a label needs a problem after it, and only one label is taken" {
 test "a comment may have a label in it" {
   expect problems_in("# 4. 5 / 0\n#2.5 x 4\n1 + 2") == ["1 + 2"]
 }
+
+// Whatever an editor may show as the end of a line.
+table Ending          | text: Str {
+  lf                  | "\n"
+  cr_lf               | "\r\n"
+  cr                  | "\r"
+  vertical_tab        | "\u{b}"
+  form_feed           | "\u{c}"
+  next_line           | "\u{85}"
+  line_separator      | "\u{2028}"
+  paragraph_separator | "\u{2029}"
+}
+
+table Writing  | text: Str   | is_problem: Bool {
+  nothing      | ""          | false
+  bare_comment | "#"         | false
+  heading      | "# 7/1"     | false
+  remark       | "#Page #2"  | false
+  plain        | "1 + 2 = 3" | true
+  unanswered   | "1 + 2"     | true
+  labeled      | "b) 1 + 2"  | true
+  numbered     | "#2 1 + 2"  | true
+}
+
+table Indent | text: Str {
+  flush      | ""
+  typed      | " \t"
+  pasted     | "\u{a0}\u{2009}\u{202f}"
+}
+
+data SeenLine { indent: Indent, writing: Writing, ending: Ending }
+
+fn check_none_lost(seen: [SeenLine]) {
+  text = seen.map(line => "{line.indent.text}{line.writing.text}{line.ending.text}").join("")
+  page = parse("3 x 4\n{text}") catch _ {
+    expect seen.any(line => line.writing is :numbered or line.ending is not :lf | :cr_lf)
+    return
+  }
+
+  expect page.exercises.size == 1 + seen.count(line => line.writing.is_problem)
+}
+
+test "a sheet that's accepted has every problem that she sees on it" (seen: List<SeenLine>) {
+  for count in 0..=seen.size { check_none_lost(seen[..count]) }
+}
+
+test "so it has with any two lines" {
+  var lines = List<SeenLine>()
+  for indent in Indent.all {
+    for writing in Writing.all {
+      for ending in Ending.all { lines.push(SeenLine { indent, writing, ending }) }
+    }
+  }
+
+  for first in lines {
+    for second in lines { check_none_lost([first, second]) }
+  }
+}
