@@ -16,8 +16,9 @@ None.
 10. Shuffling a sheet never changes the slips' ranking or counts.
 11. When I add the suggested problem with either answer, it's for that slip and against the other.
 12. Labels change only the names in the report, and never the ranking, the suggested problem or the picture.
-13. Every sheet that was accepted before there were labels keeps its report.
+13. Every sheet that was accepted before there were labels keeps its report, unless it has one of the two kinds of comment that README.md calls bad lines.
 14. `-o` never saves over a file that I gave as input, by name or by redirection.
+15. No problem on a sheet is left out, unless its own line is a comment.
 
 ## Other rules that a user would notice
 - Numbers are whole. A subtraction that would go below zero is refused.
@@ -50,6 +51,7 @@ None.
 - The report calls a problem by its label, as typed, or else by its place among all of the sheet's problems. Names may repeat or be out of order, and the lists for and against a slip keep the sheet's order.
 - After any label and its spaces, a line is read as a problem is alone. So a byte-order mark may begin any line, and the problem after a label. Tabs and pasted spaces count as spaces, in a blank line, around a label and before a `#`. A `#` after a label or a problem isn't a comment.
 - `-o` may not name a regular file that standard input is redirected from, even if the problem or the sheet comes from elsewhere. A terminal or /dev/null may be both input and output.
+- A comment starts at its `#`, so a form feed or a carriage return before that is harmless. Only 0 to 9 are digits after it. After an unusual line break in a comment, a tab or any Unicode space counts as a space.
 - A sheet's first bad line refuses all of it, and is named by its number in the file. A sheet with no problems is refused too.
 - A problem is for each slip that it lists, as a habit or a lapse, and counts once. Any other answered problem is against a slip whose habit would give a wrong answer there.
 - Slips with a problem for them are ranked by most for, then fewest against, then the catalog's order.

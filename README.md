@@ -30,7 +30,7 @@ The findings go to standard error, except with `--text`. The exit code is 2 if t
 Numbers are whole, and may be of any length. Multiplication and division take time and memory in proportion to the second number's length times the longer one's: 1,000 digits by 1,000 makes a 660 MB picture in 4 seconds, and 5,000 by 5,000 needs 3 GB of memory even with `--text`. So put the shorter factor second: 7 times a number of 10,000 digits needs 1 GB, and the other way round needs next to nothing.
 
 ## A whole worksheet
-Put a problem on each line of a file, and give `--sheet FILE` in place of a problem, or `--sheet -` for standard input. Blank lines are skipped, and so are those that begin with `#`. The first bad line refuses the whole sheet.
+Put a problem on each line of a file, and give `--sheet FILE` in place of a problem, or `--sheet -` for standard input. Blank lines are skipped, and so are comments, which begin with `#`. Begin a heading with `#` and a space, or one such as `7/1` is read as a problem. The first bad line refuses the whole sheet.
 
     $ printf '503 - 278 = 325\n801 - 345 = 456\n45 + 38 = 84\n700 - 1\n' > page.txt
     $ out/arithmetic --sheet page.txt -o habit.svg
@@ -49,6 +49,11 @@ A problem is *for* each slip that it lists. Any other answered problem is *again
 The picture replays the first slip, in the first problem that's for it. `--replay 2` takes the second slip in the ranking. With no slip ranked, it shows the first wrong problem, or else the first.
 
 A sheet of 100,000 short problems takes about a second. Finding what to ask takes at most a fraction of a second, unless the sheet already has thousands of the problems that would do.
+
+### Comments that could hide a problem
+Two kinds of comment are bad lines:
+- One whose `#` is followed at once by a digit, as in `#2 801 - 345 = 466`. Write `2.` for a label, or put a space after `#` for a comment.
+- One that has an unusual line break, and then anything but spaces or more such breaks. These are U+000B to U+000D, which include a bare carriage return, and U+0085, U+2028 and U+2029. An editor may start a new line at them, but a sheet's lines end only at a line feed.
 
 ### The page's own question numbers
 A line may begin with a label: some digits, one letter, or digits and then one letter, followed at once by `.` or `)`. The report then calls the problem by that label. A line with none is called by its place among all the problems. Labels may repeat or be out of order.

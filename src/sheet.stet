@@ -1,4 +1,5 @@
 // Reads a worksheet, which has a problem on each line, perhaps after a label.
+import ./comments { Doubt }
 import ./labels { CouldBeDecimal }
 import ./pasting { as_typed }
 import ./problem { Exercise, Refusal }
@@ -7,12 +8,14 @@ import ./problem { Exercise, Refusal }
 pub type SheetError =
   | bad_line(number: Int, reason: Refusal)
   | could_be_decimal(number: Int)
+  | bad_comment(number: Int, doubt: Doubt)
   | no_problems
 
 pub fn SheetError.message(self) -> Text {
   match self {
     :bad_line(number, reason) => "line {number}: {reason.message}"
     :could_be_decimal(number) => "line {number}: {Refusal.bad_number.message}. If the line begins with a label, put a space after its full stop"
+    :bad_comment(number, doubt) => "line {number}: {doubt.message}"
     :no_problems => "the sheet has no problems"
   }
 }
@@ -60,7 +63,15 @@ pub fn parse(text: Str) -> Sheet {
     }
   }
 
-  claim if kept.size > 0 and (every line in kept { parse_line(line) returns _ }) { succeeds }
+  spec hides_nothing = every line in text.lines() {
+    if is_skipped(line) { comments.doubt(line) is none }
+  }
+
+  claim if succeeds { hides_nothing }
+  claim if kept.size > 0 and hides_nothing and (every line in kept { parse_line(line) returns _ }) {
+    succeeds
+  }
+
   claim if fails SheetError.no_problems { kept.size == 0 }
 
   var names = List<Text>(), exercises = List<Exercise>()
@@ -74,7 +85,15 @@ pub fn parse(text: Str) -> Sheet {
         and names[done] == (read.label else "{done + 1}")
     }
 
-    if is_skipped(line) { continue }
+    invariant every each in lines[..at] {
+      if is_skipped(each) { comments.doubt(each) is none }
+    }
+
+    if is_skipped(line) {
+      if comments.doubt(line) is some(doubt) { fail SheetError.bad_comment(at + 1, doubt) }
+      continue
+    }
+
     Entry { label, exercise } = parse_line(line) catch e {
       match e {
         Refusal(reason) => fail SheetError.bad_line(at + 1, reason)

@@ -57,7 +57,13 @@ test "a label needs a problem after it, and only one label is taken" {
 }
 
 test "a comment may have a label in it" {
-  expect problems_in("# 4. 5 / 0\n#2.5 x 4\n1 + 2") == ["1 + 2"]
+  expect problems_in("# 4. 5 / 0\n# 2.5 x 4\n1 + 2") == ["1 + 2"]
+}
+
+test "a comment that may hide a problem is a bad line like any other" {
+  expect parse("# 4. 5 / 0\n#2.5 x 4\n5 / 0") fails :bad_comment(2, :numbered)
+  expect parse("# Monday\r1 + 2\r3 + 4\r") fails :bad_comment(1, :runs_on)
+  expect parse("# One\u{2028}\n\u{c}\n5 / 0\n#2 1 + 2") fails :bad_line(3, :division_by_zero)
 }
 
 // Whatever an editor may show as the end of a line.

@@ -1,0 +1,36 @@
+// A comment is skipped, unless there's reason to think that a problem would be skipped with it.
+
+pub table Doubt | message: Str {
+  numbered      | "# can't number a question. Write 2. for a label, or put a space after # for a comment"
+  runs_on       | "the comment goes on after an unusual line break, which could hide a problem. Replace that break with an ordinary one"
+}
+
+// An editor may start a new line at these, though a sheet's lines end only at a line feed.
+fn is_break(char: Char) -> Bool {
+  char is '\u{b}'..='\u{d}' | '\u{85}' | '\u{2028}' | '\u{2029}'
+}
+
+spec fn has_text_after_a_break(chars: [Char]) -> Bool {
+  any at in 0..chars.size {
+    Int(chars[at]) is 0x0b | 0x0c | 0x0d | 0x85 | 0x2028 | 0x2029
+      and any later in at + 1..chars.size { not chars[later].is_space() }
+  }
+}
+
+// `line` is one that's blank or a comment.
+pub fn doubt(line: Str) -> Doubt? {
+  claim match line.cut('#').1 {
+    none => result is none
+    some(comment) if comment.get(0) is some('0'..='9') => result is some(:numbered)
+    some(comment) if has_text_after_a_break(comment.char_list()) => result is some(:runs_on)
+    else => result is none
+  }
+
+  comment = try line.cut('#').1
+  if comment.get(0) is some('0'..='9') { return :numbered }
+
+  // The breaks count as spaces too.
+  chars = comment.char_list()
+  first_break = try chars.find_where(char => is_break(char))
+  if chars[first_break + 1..].all(char => char.is_space()) { none } else { :runs_on }
+}
