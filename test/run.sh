@@ -23,3 +23,19 @@ for source in '--sheet -' -; do
   test "$(cat page.txt)" = '503 - 278 = 325'
   test "$(cat err)" = "arithmetic: --out would save the picture over the file that's on standard input"
 done
+
+# Findings that can't be written are a failure, and the picture is made all the same.
+"$PROGRAM" 503 - 278 = 325 > expected.svg
+for source in '--sheet page.txt' '503 - 278 = 325'; do
+  for lost in '-o lost.svg 2> /dev/full' '> lost.svg 2> /dev/full' '-o lost.svg 2>&-'; do
+    rm -f lost.svg
+    code=0
+    eval "\"\$PROGRAM\" $source $lost" || code=$?
+    test "$code" = 3
+    cmp lost.svg expected.svg
+  done
+
+  code=0
+  "$PROGRAM" $source --text > /dev/full || code=$?
+  test "$code" = 3
+done
