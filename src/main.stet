@@ -1,6 +1,7 @@
 import cli
 import io
 import system
+import unix { Stderr }
 import ./lesson { Lesson }
 import ./pasting
 import ./picture { Picture }
@@ -98,7 +99,7 @@ fn show(taught: Lesson, replayed: Mistake?, options: Options) {
   proved require if replayed is some(mistake) { taught.blamed().has(mistake) }
   claim if succeeds and options.text { io.printed() == "{taught.summary().join("\n")}\n" }
   claim if succeeds and not options.text {
-    any io.print_error(said) returned _ { said == taught.summary().join("\n") }
+    any Stderr.write(said) returned :done { said == "{taught.summary().join("\n")}\n" }
   }
 
   claim before Picture.write(drawn, _) { drawn == taught.picture(replayed) }
@@ -122,7 +123,7 @@ fn draw(drawn: Picture, summary: Str, options: Options) {
 fn show_sheet(surveyed: Survey, names: [Text], options: Options) {
   claim if succeeds and options.text { io.printed() == "{surveyed.summary(names).join("\n")}\n" }
   claim if succeeds and not options.text {
-    any io.print_error(said) returned _ { said == surveyed.summary(names).join("\n") }
+    any Stderr.write(said) returned :done { said == "{surveyed.summary(names).join("\n")}\n" }
   }
 
   summary = surveyed.summary(names).join("\n")
