@@ -25,7 +25,7 @@ A problem may be pasted from a document, with its no-break or thin spaces. Put i
 
 `-o` won't save over the file that `--sheet` names, or one that standard input is redirected from, by any path or link. But a pipe hides where its text came from, so `cat page.txt | out/arithmetic --sheet - -o page.txt` does replace page.txt.
 
-The findings go to standard error, except with `--text`. The exit code is 2 if the problem, the sheet or an option is refused, 3 if the output can't be written, and otherwise 0, even for a wrong answer. A closed pipe ends it with 141.
+The findings go to standard error, except with `--text`. The exit code is 2 if the problem, the sheet or an option is refused, 3 if the picture or the findings can't be written, and otherwise 0, even for a wrong answer. The picture is still saved if only the findings are lost. A closed pipe ends it with 141.
 
 Numbers are whole, and may be of any length. Multiplication and division take time and memory in proportion to the second number's length times the longer one's: 1,000 digits by 1,000 makes a 660 MB picture in 4 seconds, and 5,000 by 5,000 needs 3 GB of memory even with `--text`. So put the shorter factor second: 7 times a number of 10,000 digits needs 1 GB, and the other way round needs next to nothing.
 

@@ -117,7 +117,9 @@ fn draw(drawn: Picture, summary: Str, options: Options) {
   io.save_or_print(options.out?.path(), add => drawn.write(add))
 
   // This goes to standard error, so that it can't end up in the picture.
-  io.print_error(summary)
+  if Stderr.write("{summary}\n") is :failed(reason) {
+    fail io.Error { path: "standard error", reason }
+  }
 }
 
 fn show_sheet(surveyed: Survey, names: [Text], options: Options) {
