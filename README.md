@@ -25,7 +25,7 @@ A problem may be pasted from a document, with its no-break or thin spaces. Put i
 
 `-o` won't save over the file that `--sheet` names, or one that standard input is redirected from, by any path or link. But a pipe hides where its text came from, so `cat page.txt | out/arithmetic --sheet - -o page.txt` does replace page.txt.
 
-The findings go to standard error, except with `--text`. The exit code is 2 if the problem, the sheet or an option is refused, 3 if the picture or the findings can't be written, and otherwise 0, even for a wrong answer. The picture is still saved if only the findings are lost. A closed pipe ends it with 141.
+The findings go to standard error, except with `--text`. The exit code is 2 if the problem, the sheet or an option is refused, 3 if the picture or the findings can't be written, and otherwise 0, even for a wrong answer. The picture is still saved if only the findings are lost. A closed pipe on standard output ends it with 141.
 
 Numbers are whole, and may be of any length. Multiplication and division take time and memory in proportion to the second number's length times the longer one's: 1,000 digits by 1,000 makes a 660 MB picture in 4 seconds, and 5,000 by 5,000 needs 3 GB of memory even with `--text`. So put the shorter factor second: 7 times a number of 10,000 digits needs 1 GB, and the other way round needs next to nothing.
 
@@ -101,12 +101,14 @@ The proofs in the table leave out four jobs, which are only tested:
 | **The verdict.** The pupil's answer is called right if it's exact, and only then. | |
 | **The blame.** A slip is blamed only if working the problem with it gives the pupil's answer, remainder included. Every habit that gives her wrong answer is listed. So is every lapse in one column, unless the same slip as a habit makes the very same working. Nothing is listed twice. | That the program makes each slip as its description says, and the order of the list. |
 | **The replay.** Working the problem with any blamed slip comes to an end, fails no check, and gives the pupil's answer. | |
-| **What's printed** for one problem is that problem and its exact answer, then the verdict, then a numbered line for each blamed slip. With `--text`, that's what goes to standard output. | The signs that are printed, the words that place a lapse in its column, and the rest of the wording. |
+| **What's printed** for one problem is that problem and its exact answer, then the verdict, then a numbered line for each blamed slip. With `--text`, that's what goes to standard output. For a problem or a sheet, the exit code is 0 only if all of the findings were written. | The signs that are printed, the words that place a lapse in its column, and the rest of the wording. That lost findings give 3, and the picture is still saved. |
+| **Saving.** Nothing is saved until the system has said that it's neither the file that `--sheet` names nor a regular file on standard input. | That the system knows a file by any path or link, that other files are saved, and that a second `--sheet` is refused. |
 | **What's drawn** for one problem is the correct working, and beside it the working of the blamed slip that was asked for, under that slip's name. | That the name and the list of slips are hidden until the pause. |
-| **The pause** lasts 5 seconds. It comes just after the first step in which the two sides say, highlight or draw different things. They keep in step until then, and neither starts a step during it. | That each step is fully drawn in its time, and which squares are ringed. |
+| **The pause** lasts 5 seconds. It comes just after the first step in which the two sides say, highlight or draw different things. They keep in step until then, and neither starts a step during it. | That this step is the pupil's first wrong one, that each step is fully drawn in its time, and which squares are ringed. |
 | **A sheet** is shown only if every line is skipped or accepted. Its problems keep their order, and each gets the answer, verdict and slips that it gets alone. | Which lines are skipped, and which problem and slip are drawn. |
+| **Comments.** A sheet isn't shown if it has either kind of comment that could hide a problem, and no other comment counts as a bad line. | Which lines are comments. |
 | **Labels.** A label at the start of a line is read as one, and nothing else is. If its full stop could be a decimal point, the sheet is refused. A problem's line in the report begins with its label, or else its place on the sheet. Labels change no verdict, slip or ranking. | That a good sheet with labels is accepted, the labels in the lists for and against a slip, and that labels change neither the suggested problem nor the picture. |
-| **A sheet with no labels** is accepted if it has a problem, and each line that isn't skipped would be accepted alone. No such line is mistaken for one with a label or a decimal, so it keeps its problem and its number. | That its report is worded as it was before there were labels. |
+| **A sheet with no labels** is accepted if it has a problem, no comment is a bad line, and each line that isn't skipped would be accepted alone. No such line is mistaken for one with a label or a decimal, so it keeps its problem and its number. | That its report is worded as it was before there were labels. |
 | **The ranking** has each slip with a problem for it, and no other, with just the problems that are for and against it. It goes by most for, then fewest against, then the catalog's order. Shuffling the problems changes no rank or count. | |
 | **The suggested problem** isn't on the sheet, and has two numbers of at most four digits. With either slip's answer, it's for that slip and against the other. The search finds such a problem if there is one, apart from those that a shortcut skips. | That the shortcut skips no problem that would do, and the choice of the twin and the operation. |
 
@@ -115,7 +117,8 @@ The proofs in the table leave out four jobs, which are only tested:
 - For the correct working and for each mistake, [the finished paper](src/paper.tests) has every digit of the working in its square, with no other digit, and none written over another.
 - [Each caption](src/captions.tests) speaks of the highlighted digits, says what's then written, and has its sums right, apart from the slip that it acts out.
 - [The SVG is read back](src/picture.tests), and has each caption and mark of the working, in its place and at its time. Its frames have the right rings, headings and list, before the pause, during it and at the end.
-- [Every habit and lapse is replayed](src/lesson.tests) and narrated, in problems with 42 rows or columns too.
+- [Every habit and lapse is replayed](src/lesson.tests) and narrated, in problems with 42 rows or columns too. Each has to pause at a step where the pupil draws something wrong, leaves something out or takes the wrong digit.
+- [Sheets with every kind of line ending](src/sheet.tests) are refused, or keep all of their problems. [A script](test/saving.py) tries to save over an input that's given in each way, by each of its names.
 - [A sheet's report](src/survey.tests) is compared with a tally of its problems, run one by one, with labels and without, and the suggested problem is added with each answer. [Every two slips](src/follow_up.tests) that could be twins are told apart. [A script](test/sheets.py) tries 100,000 problems, with labels and without, and sheets that leave just one problem to ask, or none.
 - [A script](test/pictures.py) compares the built program's answers with Python's, on up to 100,000 digits. [Another](test/speed.py) checks that finding many lapses takes about as long as finding none.
 
