@@ -1,7 +1,7 @@
 # Notes
 
 ## Open questions about the spec
-None.
+- **Is a leading 0 in a quotient a wrong step?** `125 / 25 = 0 r 12`, with stops-early, pauses at her "25 doesn't go into 12. Write 0", where the correct working writes nothing. She only stops after that. It's taken as her first wrong step, since that 0 is her whole quotient and isn't on the correct paper.
 
 ## Rules that must always hold
 1. The working that's shown as correct is of the problem that I typed, and is exact in every step, however many digits there are, remainder included.
