@@ -127,6 +127,11 @@ test "the picture is printed or saved, and the answer goes to standard error" wi
 test "a picture that can't be saved is reported" with scenarios {
   with_tool(() => {
     expect run_command("58 + 67 -o nowhere/sum.svg").exit_code == 3
+    expect run_command("'58 + 67 = 115' -o nowhere/sum.svg") == CommandResult {
+      exit_code: 3,
+      stderr: "arithmetic: \"nowhere/sum.svg\": no such file or folder\n",
+    }
+
     expect run_command("58 + 67 --text -o sum.svg").exit_code == 2
   })
 }
@@ -354,6 +359,8 @@ test "a replay beyond the ranking's end is refused" with scenarios {
       == refused("there's no slip 2 to replay, as the sheet ranks 1 slip")
     expect run_command("--sheet - -r1 {options}", input: "45 + 38 = 84")
       == refused("there's no slip 1 to replay, as the sheet ranks 0 slips")
+    expect run_command("--sheet - -r 2 {options}", input: "45 x 26 = 360\n31 x 12 = 372\n")
+      == refused("there's no slip 2 to replay, as the sheet ranks 1 slip")
     expect read_file("page.svg") is none
   })
 }
@@ -544,4 +551,65 @@ test "other comments are skipped" with scenarios {
       1. forgets-carries (for: 1; against: 2): Writes a column's last digit, but doesn't carry the rest.
       """,
   )
+}
+
+test "a leading 0 in the pupil's answer doesn't make it wrong" with scenarios {
+  with_tool(() => {
+    expect run_command("503 - 478 = 025 --text")
+      == CommandResult { stdout: "503 − 478 = 25\nThe pupil's answer is right.\n" }
+  })
+}
+
+test "a borrow that's forgotten once is listed with its column" with scenarios {
+  with_tool(() => {
+    expect run_command("'642 - 278 = 464' --text") == CommandResult {
+      stdout: """
+        642 − 278 = 364
+        The pupil's answer, 464, is wrong. This slip gives it:
+        1. forgets-to-reduce, once, in the tens column: Borrows ten, but doesn't reduce the digit that lent it.
+
+        """,
+    }
+  })
+}
+
+test "the suggested problem follows the ranking" with scenarios {
+  check_report(
+    "3a) 503 - 278 = 325\n700 - 1\n",
+    "--text",
+    """
+      3a. 503 − 278 = 225: wrote 325 (zero-becomes-nine; nines-for-free)
+      2. 700 − 1 = 699: unanswered
+      Right: 0. Wrong: 1. Unanswered: 1.
+      Slips, best supported first:
+      1. zero-becomes-nine (for: 3a; against: none): Borrows from a 0 by making it 9, and goes no further left.
+      2. nines-for-free (for: 3a; against: none): Borrows across zeros, but doesn't reduce the digit beyond them.
+      To tell them apart, ask 7008 − 729: zero-becomes-nine gives 6379, and nines-for-free gives 7279.
+      """,
+  )
+}
+
+test "a replay beyond the list's end is refused, even if nothing is to be drawn" with scenarios {
+  with_tool(() => {
+    expect run_command("'503 - 278 = 325' --replay 3 --text")
+      == refused("there's no slip 3 to replay, as the answer fits 2 slips")
+  })
+}
+
+test "saving over the sheet is refused before a replay that's too high" with scenarios {
+  with_tool(() => {
+    write_file("page.txt", "45 + 38 = 73\n")
+    expect run_command("--sheet page.txt -r 9 -o ./page.txt")
+      == refused("--out would save the picture over the sheet")
+    expect read_file("page.txt") == "45 + 38 = 73\n"
+  })
+}
+
+test "a decimal is named as the first bad line, though a bad comment follows" with scenarios {
+  with_tool(() => {
+    page = "# Monday\n7. 1 + 2 = 3\n2.5 x 4 = 10\n#4 5 / 0\n"
+    expect run_command("--sheet - --text", input: page) == refused(
+      "line 3: each side of the sign needs a whole number, such as 1234 or 1,234. If the line begins with a label, put a space after its full stop"
+    )
+  })
 }
