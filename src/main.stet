@@ -2,13 +2,11 @@ import cli
 import io
 import system
 import unix { Stderr }
-import ./lesson { Lesson }
+import ./findings { Findings, Input }
 import ./pasting
 import ./picture { Picture }
 import ./problem
-import ./sheet { Sheet }
-import ./slips { Mistake }
-import ./survey { Survey }
+import ./sheet
 
 // Works a problem as on paper, as an animated SVG, and finds the slip behind a wrong answer.
 data Options {
@@ -72,8 +70,25 @@ fn typed_text(words: [Text]) -> Text {
   if words is [word] and word == "-" { io.read_stdin().utf8_lossy() } else { words.join(" ") }
 }
 
-fn stop(exit_code: u8, message: Str) -> u8 {
-  io.report(exit_code, "arithmetic: {system.unquoted_line(message)}")
+fn sheet_text(file: Path?) -> Text { io.reader_or_stdin(file).read_all().utf8_lossy() }
+
+fn read_input(options: Options) -> Input {
+  claim if succeeds {
+    match result {
+      :problem(exercise) => any typed_text(words) returned typed {
+        words == options.words and problem.parse(typed) returns read and read == exercise
+      }
+      :sheet(page) => any sheet_text(_) returned text {
+        sheet.parse(text) returns read and read == page
+      }
+    }
+  }
+
+  if options.sheet is some(file) {
+    :sheet(sheet.parse(sheet_text(file.path())))
+  } else {
+    :problem(problem.parse(typed_text(options.words)))
+  }
 }
 
 // What to call the input that --out names, if it names one.
@@ -89,31 +104,21 @@ fn input_at_risk(options: Options) -> Literal? {
   none
 }
 
-// Returns none if saving the picture would lose no input.
-fn stop_to_keep_input(options: Options) -> u8? {
-  at_risk = input_at_risk(options) catch e { return stop(output_lost, "{e}") }
-  stop(bad_input, "--out would save the picture over {try at_risk}")
-}
-
-fn show(taught: Lesson, replayed: Mistake?, options: Options) {
-  proved require if replayed is some(mistake) { taught.blamed().has(mistake) }
-  claim if succeeds and options.text { io.printed() == "{taught.summary().join("\n")}\n" }
+fn show(found: Findings, options: Options) {
+  claim if succeeds and options.text { io.printed() == "{found.summary().join("\n")}\n" }
   claim if succeeds and not options.text {
-    any Stderr.write(said) returned :done { said == "{taught.summary().join("\n")}\n" }
+    any Stderr.write(said) returned :done { said == "{found.summary().join("\n")}\n" }
   }
 
-  claim before Picture.write(drawn, _) { drawn == taught.picture(replayed) }
+  claim before Picture.write(drawn, _) { drawn == found.picture(options.replay else 1) }
 
-  summary = taught.summary().join("\n")
+  summary = found.summary().join("\n")
   if options.text {
     io.with_stdout(add => add("{summary}\n"))
     return
   }
 
-  draw(taught.picture(replayed), summary, options)
-}
-
-fn draw(drawn: Picture, summary: Str, options: Options) {
+  drawn = found.picture(options.replay else 1)
   io.save_or_print(options.out?.path(), add => drawn.write(add))
 
   // This goes to standard error, so that it can't end up in the picture.
@@ -122,96 +127,51 @@ fn draw(drawn: Picture, summary: Str, options: Options) {
   }
 }
 
-fn show_sheet(surveyed: Survey, names: [Text], options: Options) {
-  claim if succeeds and options.text { io.printed() == "{surveyed.summary(names).join("\n")}\n" }
-  claim if succeeds and not options.text {
-    any Stderr.write(said) returned :done { said == "{surveyed.summary(names).join("\n")}\n" }
-  }
-
-  summary = surveyed.summary(names).join("\n")
-  if options.text {
-    io.with_stdout(add => add("{summary}\n"))
-    return
-  }
-
-  draw(surveyed.picture((options.replay else 1) - 1), summary, options)
+fn stop(exit_code: u8, message: Str) -> u8 {
+  io.report(exit_code, "arithmetic: {system.unquoted_line(message)}")
 }
 
-fn sheet_text(file: Path?) -> Text { io.reader_or_stdin(file).read_all().utf8_lossy() }
+fn run(options: Options) -> u8 {
+  // Nothing is shown until all of the input has been accepted, and it's about that input.
+  claim before show(found, _) {
+    any read_input(_) returned input { found.are_about(input) }
+  }
 
-fn run_sheet(file: Path?, options: Options) -> u8 {
-  // Nothing is printed or saved until the whole sheet has been read and accepted.
-  claim before show_sheet(surveyed, shown_names, _) {
-    any sheet_text(_) returned text {
-      sheet.parse(text) returns page
-        and surveyed.marks.map(marked => marked.exercise) == page.exercises
-        and shown_names == page.names
+  input = read_input(options) catch e {
+    return match e {
+      io.Error(failure) => stop(bad_input, "{failure}")
+      problem.Refusal(refusal) => stop(bad_input, refusal.message)
+      sheet.SheetError(refusal) => stop(bad_input, refusal.message())
     }
   }
 
-  text = sheet_text(file) catch e { return stop(bad_input, "{e}") }
-  Sheet { names, exercises } = sheet.parse(text) catch refusal {
-    return stop(bad_input, refusal.message())
+  at_risk = input_at_risk(options) catch e { return stop(output_lost, "{e}") }
+  if at_risk is some(file) {
+    return stop(bad_input, "--out would save the picture over {file}")
   }
 
-  if stop_to_keep_input(options) is some(exit_code) { return exit_code }
-
-  surveyed = Survey(exercises)
-  if options.replay is some(rank) and rank > surveyed.ranked.size {
-    return stop(
-      bad_input,
-      "there's no slip {rank} to replay, as the sheet ranks {surveyed.ranked.size.with_noun("slip", "slips")}",
-    )
+  found = Findings(input)
+  if options.replay is some(rank) and found.replay_refusal(rank) is some(reason) {
+    return stop(bad_input, reason)
   }
 
-  show_sheet(surveyed, names, options) catch e { return stop(output_lost, "{e}") }
+  show(found, options) catch e { return stop(output_lost, "{e}") }
   0
 }
 
 fn main() -> u8 {
-  // What's shown is the lesson for what was typed, with the slip that was asked for.
-  claim before show(taught, _, options) {
-    any typed_text(words) returned typed {
-      words == options.words
-        and problem.parse(typed) returns exercise
-        and taught.exercise == exercise
-    }
-  }
-
-  claim before show(taught, replayed, options) {
-    replayed == taught.blamed().get((options.replay else 1) - 1)
-  }
-
-  claim before show(_, _, options) {
-    any cli.read<Options>(_, _, _, _, _) returned given { identical(given, options) }
-  }
-
-  claim if result == 0 {
-    show returned _ or show_sheet returned _ or cli.report called
-  }
+  // What's read and shown goes by the options that were given.
+  claim before read_input(options) { were_given(options) }
+  claim before show(_, options) { were_given(options) }
+  claim if result == 0 { show returned _ or cli.report called }
 
   options = with Env = pasting.Arguments {} {
     cli.read<Options>("arithmetic", reject_repeats: true) catch e { return cli.report(e) }
   }
 
-  if options.sheet is some(file) { return run_sheet(file.path(), options) }
+  run(options)
+}
 
-  typed = typed_text(options.words) catch e { return stop(bad_input, "{e}") }
-  exercise = problem.parse(typed) catch refusal { return stop(bad_input, refusal.message) }
-  if stop_to_keep_input(options) is some(exit_code) { return exit_code }
-
-  taught = Lesson(exercise)
-  blamed = taught.blamed()
-  if options.replay is some(rank) and rank > blamed.size {
-    return stop(
-      bad_input,
-      "there's no slip {rank} to replay, as the answer fits {blamed.size.with_noun("slip", "slips")}",
-    )
-  }
-
-  show(taught, blamed.get((options.replay else 1) - 1), options) catch e {
-    return stop(output_lost, "{e}")
-  }
-
-  0
+spec fn were_given(options: Options) -> Bool {
+  any cli.read<Options>(_, _, _, _, _) returned given { identical(given, options) }
 }
