@@ -1,7 +1,6 @@
 // Watches a script as a pupil would. Each sentence has to speak of the digits that are highlighted,
 // to say what's then written, and to have its sums right. A sentence of an unknown form fails.
-import ./helpers { Sample, every_attempt, n }
-import ./narration
+import ./helpers { Sample, every_telling, n }
 import ./problem { Problem }
 import ./script { Beat, Cell, Figure, Ink, Span }
 import ./slips { Slip }
@@ -228,12 +227,9 @@ fn Viewer.watch(edit self, beat: Beat) {
 }
 
 fn check_captions(problem: Problem) {
-  for attempt in every_attempt(problem) {
-    slip = attempt.mistake?.slip
-    var viewer = Viewer { problem, answer: "{attempt.worked.answer()}", slip }
-    for beat in narration.narrate(problem, attempt.worked, slip, attempt.beside).beats {
-      viewer.watch(beat)
-    }
+  for (attempt, paper) in every_telling(problem) {
+    var viewer = Viewer { problem, answer: "{attempt.worked.answer()}", slip: attempt.slip }
+    for beat in paper.beats { viewer.watch(beat) }
   }
 }
 

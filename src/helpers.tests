@@ -1,7 +1,9 @@
 import big
 import ./model { Question }
+import ./narration
 import ./number { Digit, Number }
 import ./problem { Operation, Problem }
+import ./script { Script }
 import ./slips { Mistake, Site, Slip }
 import ./working { Working }
 
@@ -60,22 +62,30 @@ pub fn every_lapse(problem: Problem) -> List<Mistake> {
   lapses
 }
 
-// A working, and the mistake that it was made with, if any. `beside` is as for `narrate`.
-pub data Attempt { worked: Working, mistake: Mistake?, beside: Slip? = none }
+// A working, and the slip that it was made with, if any.
+pub data Attempt { worked: Working, slip: Slip? = none }
 
-// The correct working, in each way that it's told, and every other one that a mistake in the
-// catalog makes.
+// The correct working, and every other one that a mistake in the catalog makes.
 pub fn every_attempt(problem: Problem) -> List<Attempt> {
   correct = working.correct(problem)
-  var attempts: List<Attempt> = [Attempt { worked: correct, mistake: none }]
-  if problem is :multiply(_, _) {
-    attempts.push(Attempt { worked: correct, mistake: none, beside: :column_by_column })
-  }
-
+  var attempts: List<Attempt> = [Attempt { worked: correct }]
   for mistake in Slip.all.map(slip => Mistake { slip }) + every_lapse(problem) {
     worked = working.mistaken(problem, mistake) else continue
-    if worked != correct { attempts.push(Attempt { worked, mistake }) }
+    if worked != correct { attempts.push(Attempt { worked, slip: mistake.slip }) }
   }
 
   attempts
+}
+
+// Every attempt with its script, and the correct working in the other way that it's told.
+pub fn every_telling(problem: Problem) -> List<(Attempt, Script)> {
+  var tellings = every_attempt(problem)
+    .map(attempt => (attempt, narration.narrate(problem, attempt.worked, attempt.slip)))
+  if problem is :multiply(_, _) {
+    correct = working.correct(problem)
+    beside = narration.narrate_beside(problem, correct, :column_by_column)
+    tellings.push((Attempt { worked: correct }, beside))
+  }
+
+  tellings
 }

@@ -86,10 +86,12 @@ pub fn Lesson.picture(self, replayed: Mistake?) -> Picture {
   proved require if replayed is some(mistake) { @blamed().has(mistake) }
   claim result.title == "{@exercise.problem}" and result.findings == @findings()
   claim result.panels.size == if replayed is none { 1 } else { 2 }
-  claim result.panels[0].role is :correct
-    and result.panels[0].heading == "The correct working"
-    and result.panels[0].paper
-      == narration.narrate(@exercise.problem, @correct, beside: replayed?.slip)
+  claim result.panels[0].role is :correct and result.panels[0].heading == "The correct working"
+  claim if replayed is some(mistake) {
+    result.panels[0].paper == narration.narrate_beside(@exercise.problem, @correct, mistake.slip)
+  } else {
+    result.panels[0].paper == narration.narrate(@exercise.problem, @correct)
+  }
 
   // The second panel acts out a mistake that gives the pupil's answer, and is headed as it's
   // listed.
@@ -108,34 +110,40 @@ pub fn Lesson.picture(self, replayed: Mistake?) -> Picture {
       and pauses_where_they_part(result.panels[0], result.panels[1], parted)
   }
 
-  problem = @exercise.problem
-  title = "{problem}"
-  heading = "The correct working"
-  paper = narration.narrate(problem, @correct, beside: replayed?.slip)
-  mistake = replayed else {
-    starts = timeline.alone(paper)
-    return Picture {
-      title,
-      panels: [Panel { role: :correct, heading, paper, starts }],
-      findings: @findings(),
-    }
-  }
+  if replayed is some(mistake) { @picture_beside(mistake) } else { @picture_alone() }
+}
 
-  replay = narration.narrate(problem, @replay(mistake), mistake.slip)
+const correct_heading = "The correct working"
+
+fn Lesson.picture_alone(self) -> Picture {
+  paper = narration.narrate(@exercise.problem, @correct)
+  starts = timeline.alone(paper)
+  Picture {
+    title: "{@exercise.problem}",
+    panels: [Panel { role: :correct, heading: correct_heading, paper, starts }],
+    findings: @findings(),
+  }
+}
+
+fn Lesson.picture_beside(self, mistake: Mistake) -> Picture {
+  proved require @blamed().has(mistake)
+
+  paper = narration.narrate_beside(@exercise.problem, @correct, mistake.slip)
+  replay = narration.narrate(@exercise.problem, @replay(mistake), mistake.slip)
   at = parting.first_difference(paper, replay) else panic("different answers are drawn differently")
   times = timeline.side_by_side(paper, replay, at)
   squares = parting.disputed(paper.beats[at], replay.beats[at])
   lasting = parting.still_disputed(squares, paper, replay)
-  panels: List<Panel> = [
-    Panel { role: :correct, heading, paper, starts: times.correct },
-    Panel {
-      role: :pupil,
-      heading: "The pupil's, with {report.title(mistake)}",
-      paper: replay,
-      starts: times.pupil,
-    },
-  ]
-  Picture { title, panels, parting: Parting { squares, lasting, times }, findings: @findings() }
+  pupil_heading = "The pupil's, with {report.title(mistake)}"
+  Picture {
+    title: "{@exercise.problem}",
+    panels: [
+      Panel { role: :correct, heading: correct_heading, paper, starts: times.correct },
+      Panel { role: :pupil, heading: pupil_heading, paper: replay, starts: times.pupil },
+    ],
+    parting: Parting { squares, lasting, times },
+    findings: @findings(),
+  }
 }
 
 // The panels are played by the parting's times, which pause after the first beat that differs.

@@ -1,9 +1,8 @@
 // Checks that the finished paper has every digit of the working in its square, and no other digit.
 import ./carrying
 import ./division
-import ./helpers { Sample, every_attempt, n }
+import ./helpers { Sample, every_telling, n }
 import ./multiplication
-import ./narration
 import ./number { Number }
 import ./problem { Problem }
 import ./script { Cell, Script }
@@ -157,10 +156,8 @@ fn expected(problem: Problem, worked: Working, slip: Slip?) -> Page {
 }
 
 fn check_pages(problem: Problem) {
-  for attempt in every_attempt(problem) {
-    slip = attempt.mistake?.slip
-    expect finished(narration.narrate(problem, attempt.worked, slip, attempt.beside))
-      == expected(problem, attempt.worked, slip)
+  for (attempt, paper) in every_telling(problem) {
+    expect finished(paper) == expected(problem, attempt.worked, attempt.slip)
   }
 }
 

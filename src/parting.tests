@@ -11,7 +11,7 @@ fn both_papers(problem: Problem, mistake: Mistake) -> (Script, Script)? {
   (correct, mistaken) = (working.correct(problem), try working.mistaken(problem, mistake))
   if mistaken.answer() == correct.answer() { return none }
   (
-    narration.narrate(problem, correct, beside: mistake.slip),
+    narration.narrate_beside(problem, correct, mistake.slip),
     narration.narrate(problem, mistaken, mistake.slip),
   )
 }
