@@ -1,7 +1,7 @@
 // Column addition, of any count of numbers.
 import ./carrying
 import ./number { Number, worth, worth_below }
-import ./slips { Mistake }
+import ./slips { Mistake, is_at_most_a_lapse }
 
 pub data Working { addends: List<Number>, sum: carrying.Line }
 
@@ -38,15 +38,14 @@ fn add_to_columns(edit amounts: List<Int>, addend: Number) {
 }
 
 pub fn work(addends: [Number], mistake: Mistake? = none) -> Working {
+  spec exact = addends.sum(addend => addend.value())
+  claim result.addends == addends
   claim if mistake is none {
-    result.sum.number.value() == addends.sum(addend => addend.value())
+    result.sum.number.value() == exact and result.is_right(addends)
   }
 
-  claim if mistake is none { result.is_right(addends) }
-  claim result.addends == addends
-  claim if mistake is some(lapse) and lapse.is_lapse() {
-    result.sum.number.value()
-      == addends.sum(addend => addend.value()) - carrying.loss(column_sums(addends), lapse, none)
+  claim if is_at_most_a_lapse(mistake) {
+    result.sum.number.value() == exact - carrying.loss(column_sums(addends), mistake, none)
   }
 
   var amounts = List<Int>()

@@ -1,7 +1,7 @@
 // The walk from the ones leftward that addition and multiplication share: total a column, write a
 // digit, and carry the rest.
 import ./number { Digit, Number, worth, worth_below }
-import ./slips { Mistake, Site, Slip }
+import ./slips { Mistake, Site, Slip, is_at_most_a_lapse, lapse_place }
 
 pub data Column {
   total: Size,    // with the carry from the column before
@@ -30,9 +30,9 @@ spec fn due_into(amounts: [Int], place: Int) -> Int {
   (amounts[place - 1] + due_into(amounts, place - 1)) / 10
 }
 
-// What the carry that a lapse forgets in this row would have been worth.
-pub spec fn loss(amounts: [Int], lapse: Mistake, row: Size?) -> Int {
-  place = lapse.place_of(:forgets_carries, row) else return 0
+// What the carry that a lapse forgets in this row would have been worth, or 0 if none is forgotten.
+pub spec fn loss(amounts: [Int], mistake: Mistake?, row: Size?) -> Int {
+  place = lapse_place(mistake, :forgets_carries, row) else return 0
   due_into(amounts, place + 1) * 10.power(place + 1)
 }
 
@@ -57,43 +57,24 @@ pub fn work(
   row: Size? = none,
   carry_weight: Digit = 1,
 ) -> Line {
-  claim if mistake is none and carry_weight == 1 { result.number.value() == worth(amounts) }
-  claim if mistake is none and carry_weight == 1 { result.is_right(amounts) }
-  claim if mistake is some(lapse) and lapse.is_lapse() and carry_weight == 1 {
-    result.number.value() == worth(amounts) - loss(amounts, lapse, row)
+  spec is_correct = mistake is none and carry_weight == 1
+  spec knows_method = is_at_most_a_lapse(mistake) and carry_weight == 1
+  claim if is_correct {
+    result.number.value() == worth(amounts) and result.is_right(amounts)
+  }
+
+  claim if knows_method {
+    result.number.value() == worth(amounts) - loss(amounts, mistake, row)
   }
 
   var columns = List<Column>(), written = List<Int>(), carry: Size = 0
   for place, amount in amounts {
-    invariant written.size == place and (place < amounts.size or carry == 0)
-    invariant written == columns.map(column => column.written)
-
-    // Each column that's done is right, given the carry from the one before.
-    invariant if mistake is none and carry_weight == 1 {
-      every at, column in columns {
-        column.total == amounts[at] + (columns.get(at - 1)?.carry else 0)
-          and column.total == column.carry * 10 + column.written
-      }
-    }
-
+    invariant written.size == place and written == columns.map(column => column.written)
     invariant carry == (columns.get(place - 1)?.carry else 0)
-
-    invariant if mistake is some(lapse) and lapse.is_lapse() and carry_weight == 1 {
-      if place <= (lapse.place_of(:forgets_carries, row) else place) {
-        carry == due_into(amounts, place)
-          and worth(written) + carry * 10.power(place) == worth_below(amounts, place)
-      } else {
-        worth(written) + carry * 10.power(place)
-          == worth_below(amounts, place) - loss(amounts, lapse, row)
-      }
-    }
-
-    invariant if mistake is none or (mistake is some(lapse) and lapse.is_lapse()) {
-      every at in 0..min(place, amounts.size - 1) { written[at] <= 9 }
-    }
-
-    invariant if mistake is none and carry_weight == 1 {
-      worth(written) + carry * 10.power(place) == worth_below(amounts, place)
+      and (place < amounts.size or carry == 0)
+    invariant if is_correct { are_right_so_far(columns, amounts) }
+    invariant if knows_method {
+      has_lost_only_the_lapse(written, carry, amounts, mistake, row)
     }
 
     slip = slips.made_at(mistake, Site { row, place })
@@ -107,16 +88,43 @@ pub fn work(
   Line { columns, number: Number.from_written(written) }
 }
 
+// Each column that's done is right, given the carry from the one before.
+spec fn are_right_so_far(columns: [Column], amounts: [Int]) -> Bool {
+  columns.size <= amounts.size and every at, column in columns {
+    column.total == amounts[at] + (columns.get(at - 1)?.carry else 0)
+      and column.total == column.carry * 10 + column.written
+  }
+}
+
+// The digits so far and the carry are worth as much as their columns, less any lapse that's past.
+spec fn has_lost_only_the_lapse(
+  written: [Int],
+  carry: Int,
+  amounts: [Int],
+  mistake: Mistake?,
+  row: Size?,
+) -> Bool {
+  done = written.size
+  lost = worth_below(amounts, done) - (worth(written) + carry * 10.power(done))
+  is_past_lapse = lapse_place(mistake, :forgets_carries, row) is some(place) and place < done
+  (every at in 0..min(done, amounts.size - 1) { written[at] <= 9 })
+    and if is_past_lapse {
+      lost == loss(amounts, mistake, row)
+    } else {
+      lost == 0 and carry == due_into(amounts, done)
+    }
+}
+
 pub proof fn loses_its_carry(line: Line, amounts: [Int], lapse: Mistake, row: Size?) {
   require line.is_right(amounts)
   claim loss(amounts, lapse, row)
-    == if lapse.place_of(:forgets_carries, row) is some(place) {
+    == if lapse_place(lapse, :forgets_carries, row) is some(place) {
       line.carried_into(place + 1) * 10.power(place + 1)
     } else {
       0
     }
 
-  if lapse.place_of(:forgets_carries, row) is some(place) {
+  if lapse_place(lapse, :forgets_carries, row) is some(place) {
     carries_what_is_due(line, amounts, place + 1)
   }
 }

@@ -11,7 +11,11 @@ fn reproduces(problem: Problem, mistake: Mistake, answer: Answer) -> Bool {
   working.mistaken(problem, mistake) is some(replay) and replay.answer() == answer
 }
 
-// A long multiplication may have a suspect in every row, which is too many to replay.
+// A suspected carry is just the size of the gap between the two answers, so forgetting it gives the
+// pupil's number, as `lapses.lost_carry_gives` proves. Only her remainder is left to check, and no
+// sum or product has one. That saves a replay for each row of a long multiplication.
+//
+// A suspected borrow may never have been needed, so it has to be replayed.
 fn suspect_fits(problem: Problem, suspect: Mistake, pupil: Answer) -> Bool {
   if suspect.slip is :forgets_carries {
     pupil.remainder.is_zero()

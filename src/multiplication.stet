@@ -2,7 +2,7 @@
 import ./addition
 import ./carrying
 import ./number { Digit, Number, worth_below }
-import ./slips { Mistake, Slip }
+import ./slips { Mistake, Slip, is_at_most_a_lapse }
 
 // Two digits that are multiplied, by their places in the top and bottom numbers.
 pub data Pair { top: Size, bottom: Size }
@@ -41,9 +41,9 @@ pub fn times_digit(
 ) -> carrying.Line {
   claim if mistake is none { result.number.value() == top.value() * factor }
   claim if mistake is none { result.is_right(digit_products(top, factor)) }
-  claim if mistake is some(lapse) and lapse.is_lapse() {
+  claim if is_at_most_a_lapse(mistake) {
     result.number.value()
-      == top.value() * factor - carrying.loss(digit_products(top, factor), lapse, row)
+      == top.value() * factor - carrying.loss(digit_products(top, factor), mistake, row)
   }
 
   slip = mistake?.slip
@@ -76,15 +76,20 @@ fn column_by_column(top: Number, bottom: Number) -> carrying.Line {
 }
 
 // What a lapse costs in one row, once that row has been moved over.
-pub spec fn row_loss(top: Number, bottom: Number, lapse: Mistake, row: Size) -> Int {
+pub spec fn row_loss(top: Number, bottom: Number, mistake: Mistake?, row: Size) -> Int {
   factor = bottom.digits.get(row) else return 0
-  carrying.loss(digit_products(top, factor), lapse, row) * 10.power(row)
+  carrying.loss(digit_products(top, factor), mistake, row) * 10.power(row)
 }
 
 // What it costs in the first `count` rows.
-pub spec fn rows_loss(top: Number, bottom: Number, lapse: Mistake, count: Int) -> Int {
-  row = lapse.only_at?.row else return 0
-  if row < count { row_loss(top, bottom, lapse, row) } else { 0 }
+pub spec fn rows_loss(top: Number, bottom: Number, mistake: Mistake?, count: Int) -> Int {
+  row = mistake?.only_at?.row else return 0
+  if row < count { row_loss(top, bottom, mistake, row) } else { 0 }
+}
+
+// There's no mistake, or only a lapse in the final addition.
+spec fn spares_the_rows(mistake: Mistake?) -> Bool {
+  is_at_most_a_lapse(mistake) and mistake?.only_at?.row is none
 }
 
 // Each addend is the top number times one digit, in that digit's place.
@@ -95,20 +100,19 @@ pub spec fn are_partial_products(addends: [Number], top: Number, bottom: Number)
 }
 
 pub fn work(top: Number, bottom: Number, mistake: Mistake? = none) -> Working {
+  spec exact = top.value() * bottom.value()
   claim if mistake is none {
-    result.total.sum.number.value() == top.value() * bottom.value()
+    result.total.sum.number.value() == exact and result.is_right(top, bottom)
   }
 
-  claim if mistake is none { result.is_right(top, bottom) }
-  claim if mistake is some(lapse) and lapse.is_lapse() {
+  claim if is_at_most_a_lapse(mistake) {
     result.total.sum.number.value()
-      == top.value() * bottom.value()
-        - rows_loss(top, bottom, lapse, bottom.digits.size)
-        - carrying.loss(addition.column_sums(result.total.addends), lapse, none)
+      == exact
+        - rows_loss(top, bottom, mistake, bottom.digits.size)
+        - carrying.loss(addition.column_sums(result.total.addends), mistake, none)
   }
 
-  claim if mistake is none
-      or (mistake is some(lapse) and lapse.is_lapse() and lapse.only_at?.row is none) {
+  claim if spares_the_rows(mistake) {
     result.total.addends.size == bottom.digits.size
       and are_partial_products(result.total.addends, top, bottom)
   }
@@ -122,27 +126,11 @@ pub fn work(top: Number, bottom: Number, mistake: Mistake? = none) -> Working {
 
   var rows = List<Row>(), addends = List<Number>()
   for place in 0..row_count {
-    invariant if mistake is none {
-      addends.sum(addend => addend.value()) == top.value() * worth_below(bottom.digits, place)
-    }
-
-    invariant if mistake is some(lapse) and lapse.is_lapse() {
-      addends.sum(addend => addend.value())
-        == top.value() * worth_below(bottom.digits, place) - rows_loss(top, bottom, lapse, place)
-    }
-
-    invariant if mistake is none
-        or (mistake is some(lapse) and lapse.is_lapse() and lapse.only_at?.row is none) {
-      are_partial_products(addends, top, bottom)
-    }
-
     invariant rows.size == place and addends.size == place
-    invariant if mistake is none {
-      every at, row in rows {
-        row.shift == at
-          and row.line.is_right(digit_products(top, bottom.digits[at]))
-          and addends[at].value() == row.line.number.value() * 10.power(at)
-      }
+    invariant if mistake is none { are_right_so_far(rows, addends, top, bottom) }
+    invariant if spares_the_rows(mistake) { are_partial_products(addends, top, bottom) }
+    invariant if is_at_most_a_lapse(mistake) {
+      has_lost_only_the_lapse(addends, top, bottom, mistake)
     }
 
     line = if slip is some(:column_by_column) {
@@ -167,6 +155,27 @@ fn mistake_in_total(mistake: Mistake?) -> Mistake? {
   }
 
   if made.only_at is none { none } else { made }
+}
+
+// Each row that's done is right, and its addend is that row, moved over.
+spec fn are_right_so_far(rows: [Row], addends: [Number], top: Number, bottom: Number) -> Bool {
+  rows.size <= min(addends.size, bottom.digits.size) and every at, row in rows {
+    row.shift == at
+      and row.line.is_right(digit_products(top, bottom.digits[at]))
+      and addends[at].value() == row.line.number.value() * 10.power(at)
+  }
+}
+
+// The rows so far come to the top number times their digits, less any lapse in them.
+spec fn has_lost_only_the_lapse(
+  addends: [Number],
+  top: Number,
+  bottom: Number,
+  mistake: Mistake?,
+) -> Bool {
+  done = addends.size
+  addends.sum(addend => addend.value())
+    == top.value() * worth_below(bottom.digits, done) - rows_loss(top, bottom, mistake, done)
 }
 
 proof fn columns_scale(columns: [Int], factor: Int, products: [Int], width: Int) {

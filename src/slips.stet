@@ -51,10 +51,15 @@ pub spec fn Mistake.is_lapse(self) -> Bool {
   @only_at is not none and @slip is :forgets_carries | :forgets_to_reduce
 }
 
+// The pupil knows the method, and so her answer is out by no more than what a lapse forgets.
+pub spec fn is_at_most_a_lapse(mistake: Mistake?) -> Bool {
+  if mistake is some(made) { made.is_lapse() }
+}
+
 // The place where a lapse forgets this slip's carry or borrow in this row, if it does.
-pub spec fn Mistake.place_of(self, slip: Slip, row: Size?) -> Int? {
-  site = try @only_at
-  if @slip == slip and site.row == row { site.place } else { none }
+pub spec fn lapse_place(mistake: Mistake?, slip: Slip, row: Size?) -> Int? {
+  site = try mistake?.only_at
+  if mistake?.slip == slip and site.row == row { site.place } else { none }
 }
 
 // The slip that's made in this column, if any.

@@ -1,6 +1,6 @@
 // Column subtraction by decomposition: a column that's short breaks a ten from its left.
 import ./number { Digit, Number, worth, worth_below }
-import ./slips { Mistake, Site, Slip }
+import ./slips { Mistake, Site, Slip, is_at_most_a_lapse, lapse_place }
 
 // A digit of the top number that's crossed out and rewritten.
 pub data Change { place: Size, before: Int, after: Int }
@@ -210,23 +210,28 @@ fn subtract_column(edit tops: List<Int>, place: Size, bottom: Digit, slip: Slip?
   Column { borrows, top: subtracted.before, bottom, written: subtracted.after }
 }
 
+// There's no mistake, or only one borrow for which the lender isn't reduced.
+spec fn forgets_at_most_one_borrow(mistake: Mistake?) -> Bool {
+  is_at_most_a_lapse(mistake) and mistake?.slip is none | some(:forgets_to_reduce)
+}
+
+// A lapse in the first `done` columns makes no difference, or else gains the ten that wasn't paid
+// for.
+spec fn is_gain_of_lapse(gain: Int, mistake: Mistake?, done: Int) -> Bool {
+  place = lapse_place(mistake, :forgets_to_reduce, none) else return gain == 0
+  gain == 0 or (place < done and gain == 10.power(place + 1))
+}
+
 // Returns none if a column has nothing to borrow from, as when the bottom number is the larger.
 pub fn work(top: Number, bottom: Number, mistake: Mistake? = none) -> Working? {
+  spec exact = top.value() - bottom.value()
   claim if mistake is none { (result is none) == (top.value() < bottom.value()) }
   claim if mistake is none and result is some(working) {
-    working.difference.value() == top.value() - bottom.value()
+    working.difference.value() == exact and working.is_right(top, bottom)
   }
 
-  claim if mistake is none and result is some(working) { working.is_right(top, bottom) }
-
-  // A lapse makes no difference, or else gains the ten that wasn't paid for.
-  claim if mistake is some(lapse)
-      and lapse.is_lapse()
-      and lapse.slip is :forgets_to_reduce
-      and result is some(working) {
-    gain = working.difference.value() - (top.value() - bottom.value())
-    gain == 0
-      or (lapse.place_of(:forgets_to_reduce, none) is some(place) and gain == 10.power(place + 1))
+  claim if forgets_at_most_one_borrow(mistake) and result is some(working) {
+    is_gain_of_lapse(working.difference.value() - exact, mistake, working.columns.size)
   }
 
   // Each column of `tops` is replaced by its digit of the answer, from the right.
@@ -236,31 +241,11 @@ pub fn work(top: Number, bottom: Number, mistake: Mistake? = none) -> Working? {
   spec row = range_list(0, width).map(place => top.digits.get(place) else 0)
   prove tops == row
   for place in 0..width {
-    invariant columns.size == place
-    invariant every amount in tops { 0 <= amount <= 10 }
-    invariant if mistake is none { tops == worked(row, columns) }
-    invariant if mistake is none {
-      every at, column in columns {
-        tops[at] == column.written
-          and column.is_right(worked(row, columns[..at]), at, bottom.digits.get(at) else 0)
-      }
-    }
-
-    invariant if mistake is none
-        or (mistake is some(lapse) and lapse.is_lapse() and lapse.slip is :forgets_to_reduce) {
-      every digit in tops { 0 <= digit <= 9 }
-    }
-
-    invariant if mistake is some(lapse) and lapse.is_lapse() and lapse.slip is :forgets_to_reduce {
+    invariant columns.size == place and every amount in tops { 0 <= amount <= 10 }
+    invariant if mistake is none { are_right_so_far(columns, tops, row, bottom) }
+    invariant if forgets_at_most_one_borrow(mistake) {
       gain = worth(tops) - (top.value() - worth_below(bottom.digits, place))
-      gain == 0
-        or (lapse.place_of(:forgets_to_reduce, none) is some(at)
-          and at < place
-          and gain == 10.power(at + 1))
-    }
-
-    invariant if mistake is none {
-      worth(tops) == top.value() - worth_below(bottom.digits, place)
+      is_gain_of_lapse(gain, mistake, place) and every digit in tops { 0 <= digit <= 9 }
     }
 
     slip = slips.made_at(mistake, Site { place })
@@ -274,6 +259,14 @@ pub fn work(top: Number, bottom: Number, mistake: Mistake? = none) -> Working? {
   }
 
   Working { top, bottom, columns, difference: Number.from_written(tops) }
+}
+
+// Each column that's done is right, and `tops` is the top row as those columns have left it.
+spec fn are_right_so_far(columns: [Column], tops: [Int], row: [Int], bottom: Number) -> Bool {
+  tops == worked(row, columns) and columns.size <= tops.size and every at, column in columns {
+    tops[at] == column.written
+      and column.is_right(worked(row, columns[..at]), at, bottom.digits.get(at) else 0)
+  }
 }
 
 // What a column gains once a ten has been passed down from `lender` as far as `reached`.
