@@ -1,4 +1,5 @@
 // A comment is skipped, unless there's reason to think that a problem would be skipped with it.
+import ./pasting { as_typed }
 
 pub table Doubt | message: Str {
   numbered      | "# can't number a question. Write 2. for a label, or put a space after # for a comment"
@@ -17,16 +18,24 @@ spec fn has_text_after_a_break(chars: [Char]) -> Bool {
   }
 }
 
-// `line` is one that's blank or a comment.
-pub fn doubt(line: Str) -> Doubt? {
-  claim match line.cut('#').1 {
-    none => result is none
-    some(comment) if comment.get(0) is some('0'..='9') => result is some(:numbered)
-    some(comment) if has_text_after_a_break(comment.char_list()) => result is some(:runs_on)
-    else => result is none
+// What follows the #, or none if the line isn't a comment.
+pub fn find(line: Str) -> Str? {
+  claim if result is some(comment) { line.cut('#').1 == comment }
+
+  (indent, after_hash) = line.cut('#')
+  comment = try after_hash
+  if as_typed(indent).trim().is_empty() { comment } else { none }
+}
+
+pub fn doubt(comment: Str) -> Doubt? {
+  claim if comment.get(0) is some('0'..='9') {
+    result is some(:numbered)
+  } else if has_text_after_a_break(comment.char_list()) {
+    result is some(:runs_on)
+  } else {
+    result is none
   }
 
-  comment = try line.cut('#').1
   if comment.get(0) is some('0'..='9') { return :numbered }
 
   // The breaks count as spaces too.

@@ -4,25 +4,25 @@ import ./labels { CouldBeDecimal }
 import ./pasting { as_typed }
 import ./problem { Exercise, Refusal }
 
-// A line's number counts the lines that are skipped too.
-pub type SheetError =
-  | bad_line(number: Int, reason: Refusal)
-  | could_be_decimal(number: Int)
-  | bad_comment(number: Int, doubt: Doubt)
-  | no_problems
+// Why a line is bad.
+pub type Fault = bad_problem(Refusal) | could_be_decimal | bad_comment(Doubt)
 
-pub fn SheetError.message(self) -> Text {
+fn Fault.message(self) -> Text {
   match self {
-    :bad_line(number, reason) => "line {number}: {reason.message}"
-    :could_be_decimal(number) => "line {number}: {Refusal.bad_number.message}. If the line begins with a label, put a space after its full stop"
-    :bad_comment(number, doubt) => "line {number}: {doubt.message}"
-    :no_problems => "the sheet has no problems"
+    :bad_problem(refusal) => refusal.message
+    :could_be_decimal => "{Refusal.bad_number.message}. If the line begins with a label, put a space after its full stop"
+    :bad_comment(doubt) => doubt.message
   }
 }
 
-fn is_skipped(line: Str) -> Bool {
-  typed = as_typed(line)
-  typed.is_blank() or typed.trim().starts_with("#")
+// A line's number counts the lines that are skipped too.
+pub type SheetError = bad_line(number: Int, fault: Fault) | no_problems
+
+pub fn SheetError.message(self) -> Text {
+  match self {
+    :bad_line(number, fault) => "line {number}: {fault.message()}"
+    :no_problems => "the sheet has no problems"
+  }
 }
 
 // The report calls each exercise by the name at the same position. Names are kept apart, so that
@@ -31,7 +31,7 @@ pub data Sheet { names: List<Text>, exercises: List<Exercise> }
 
 data Entry { label: Text?, exercise: Exercise }
 
-fn parse_line(line: Str) -> Entry {
+fn parse_entry(line: Str) -> Entry {
   claim if succeeds {
     labels.split(line) returns found
       and result.label == found?.label
@@ -49,6 +49,36 @@ fn parse_line(line: Str) -> Entry {
   Entry { label: labeled.label, exercise: problem.parse(labeled.rest) }
 }
 
+fn is_blank(line: Str) -> Bool { as_typed(line).is_blank() }
+
+spec fn is_skipped(line: Str) -> Bool { comments.find(line) is not none or is_blank(line) }
+
+spec fn may_hide_a_problem(line: Str) -> Bool {
+  comments.find(line) is some(comment) and comments.doubt(comment) is not none
+}
+
+// Returns none if the line is skipped, and fails if it's bad.
+fn parse_line(line: Str) -> Entry? {
+  claim if is_skipped(line) {
+    fails == may_hide_a_problem(line) and if succeeds { result is none }
+  } else {
+    if parse_entry(line) returns read { succeeds and result == read } else { fails }
+  }
+
+  if comments.find(line) is some(comment) {
+    if comments.doubt(comment) is some(doubt) { fail Fault.bad_comment(doubt) }
+    return none
+  }
+
+  if is_blank(line) { return none }
+  parse_entry(line) catch e {
+    match e {
+      Refusal(refusal) => fail Fault.bad_problem(refusal)
+      CouldBeDecimal(_) => fail Fault.could_be_decimal
+    }
+  }
+}
+
 pub fn parse(text: Str) -> Sheet {
   spec kept = text.lines().filter(line => not is_skipped(line))
   claim if succeeds {
@@ -57,18 +87,18 @@ pub fn parse(text: Str) -> Sheet {
 
   claim if succeeds {
     every at, line in kept {
-      parse_line(line) returns read
+      parse_entry(line) returns read
         and result.exercises[at] == read.exercise
         and result.names[at] == (read.label else "{at + 1}")
     }
   }
 
-  spec hides_nothing = every line in text.lines() {
-    if is_skipped(line) { comments.doubt(line) is none }
-  }
+  spec hides_nothing = every line in text.lines() { not may_hide_a_problem(line) }
 
   claim if succeeds { hides_nothing }
-  claim if kept.size > 0 and hides_nothing and (every line in kept { parse_line(line) returns _ }) {
+  claim if kept.size > 0
+      and hides_nothing
+      and (every line in kept { parse_entry(line) returns _ }) {
     succeeds
   }
 
@@ -80,27 +110,15 @@ pub fn parse(text: Str) -> Sheet {
     invariant exercises.size == lines[..at].filter(each => not is_skipped(each)).size
     invariant names.size == exercises.size
     invariant every done, each in lines[..at].filter(each => not is_skipped(each)) {
-      parse_line(each) returns read
+      parse_entry(each) returns read
         and exercises[done] == read.exercise
         and names[done] == (read.label else "{done + 1}")
     }
 
-    invariant every each in lines[..at] {
-      if is_skipped(each) { comments.doubt(each) is none }
-    }
+    invariant every each in lines[..at] { not may_hide_a_problem(each) }
 
-    if is_skipped(line) {
-      if comments.doubt(line) is some(doubt) { fail SheetError.bad_comment(at + 1, doubt) }
-      continue
-    }
-
-    Entry { label, exercise } = parse_line(line) catch e {
-      match e {
-        Refusal(reason) => fail SheetError.bad_line(at + 1, reason)
-        CouldBeDecimal(_) => fail SheetError.could_be_decimal(at + 1)
-      }
-    }
-
+    entry = parse_line(line) catch fault { fail SheetError.bad_line(at + 1, fault) }
+    Entry { label, exercise } = take entry else continue
     names.push(label else "{exercises.size + 1}")
     exercises.push(exercise)
   }

@@ -19,9 +19,12 @@ test "a sheet from Windows is taken, whatever its first line is" {
 }
 
 test "the first bad line is named, counting those that were skipped" {
-  expect parse("# Page 3\n52 - 17 = 45\n\n17 - 52 = 35\n5 / 0\n") fails :bad_line(4, :below_zero)
-  expect parse("1 + 2 = 3 # neat") fails :bad_line(1, :bad_answer)
-  expect parse("1 + 2\r\n-\r\n") fails :bad_line(2, :bad_number)
+  expect parse("# Page 3\n52 - 17 = 45\n\n17 - 52 = 35\n5 / 0\n") fails :bad_line(
+    4,
+    :bad_problem(:below_zero),
+  )
+  expect parse("1 + 2 = 3 # neat") fails :bad_line(1, :bad_problem(:bad_answer))
+  expect parse("1 + 2\r\n-\r\n") fails :bad_line(2, :bad_problem(:bad_number))
 }
 
 test "a sheet needs a problem" {
@@ -43,17 +46,17 @@ test "a problem that was pasted after its label may bring a byte-order mark" {
   expect problems_in("4.{each("", " ")}\u{feff}1 + 2") == ["1 + 2"]
   expect parse(
     each("4\u{feff}. 1 + 2", "4. 1 \u{feff}+ 2", "\u{feff}\u{feff}\u{feff}4. 1 + 2")
-  ) fails :bad_line(1, :bad_number)
+  ) fails :bad_line(1, :bad_problem(:bad_number))
 }
 
 test "a label needs a problem after it, and only one label is taken" {
   expect parse("1 + 2\n{each("6.", " a) ", "6. # skipped", "6. = 3", "6) 12")}") fails :bad_line(
     2,
-    :no_operation,
+    :bad_problem(:no_operation),
   )
   expect parse(
     each("4. a) 1 + 2", "4.. 1 + 2", "4.) 1 + 2", "4. 2.5 x 4", "4).5 x 4")
-  ) fails :bad_line(1, :bad_number)
+  ) fails :bad_line(1, :bad_problem(:bad_number))
 }
 
 test "a comment may have a label in it" {
@@ -61,9 +64,12 @@ test "a comment may have a label in it" {
 }
 
 test "a comment that may hide a problem is a bad line like any other" {
-  expect parse("# 4. 5 / 0\n#2.5 x 4\n5 / 0") fails :bad_comment(2, :numbered)
-  expect parse("# Monday\r1 + 2\r3 + 4\r") fails :bad_comment(1, :runs_on)
-  expect parse("# One\u{2028}\n\u{c}\n5 / 0\n#2 1 + 2") fails :bad_line(3, :division_by_zero)
+  expect parse("# 4. 5 / 0\n#2.5 x 4\n5 / 0") fails :bad_line(2, :bad_comment(:numbered))
+  expect parse("# Monday\r1 + 2\r3 + 4\r") fails :bad_line(1, :bad_comment(:runs_on))
+  expect parse("# One\u{2028}\n\u{c}\n5 / 0\n#2 1 + 2") fails :bad_line(
+    3,
+    :bad_problem(:division_by_zero),
+  )
 }
 
 // Whatever an editor may show as the end of a line.

@@ -229,7 +229,7 @@ test "labels change only the names in the report" (page: LabeledPage) {
       e
     }
 
-    expect refusal == :could_be_decimal(at + 1)
+    expect refusal == :bad_line(at + 1, :could_be_decimal)
     return
   }
 
