@@ -13,7 +13,7 @@ pub spec fn Findings.are_about(self, input: Input) -> Bool {
   match (self, input) {
     (:problem(taught), :problem(exercise)) => taught.exercise == exercise
     (:sheet(surveyed, names), :sheet(page)) =>
-      surveyed.marks.map(marked => marked.exercise) == page.exercises and names == page.names
+      surveyed.problems.map(marked => marked.exercise) == page.exercises and names == page.names
     else => false
   }
 }

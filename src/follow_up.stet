@@ -16,7 +16,7 @@ pub fn FollowUp.summary(self) -> Text {
   "To tell them apart, ask {@problem}: {@first.summary()}, and {@second.summary()}."
 }
 
-fn Outcome.summary(self) -> Text { "{@slip.label()} gives {@answer}" }
+fn Outcome.summary(self) -> Text { "{@slip.printed_name()} gives {@answer}" }
 
 // Returns none if the habit gives no answer.
 fn Outcome.of(slip: Slip, problem: Problem) -> Outcome? {

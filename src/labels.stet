@@ -3,16 +3,16 @@ import ./pasting { as_typed }
 import ./problem
 
 const digits = ascii_set("0123456789")
-const marks = ascii_set(".)")
+const punctuation = ascii_set(".)")
 
-// `rest` is what follows the mark and any spaces.
+// `rest` is what follows its punctuation and any spaces.
 pub data Labeled { label: Text, rest: Text }
 
 // Nothing says whether "2.5 x 4" is question 2 or begins with a decimal, and a wrong guess would
 // mark the pupil on a problem that she wasn't set.
 pub data CouldBeDecimal {}
 
-// The text begins with a label of this size, and then its mark.
+// The text begins with a label of this size, and then its punctuation.
 spec fn has_label(text: [u8], size: Int) -> Bool {
   0 < size < text.size
     and (every byte in text[..size - 1] { byte is '0'..='9' })
@@ -50,7 +50,7 @@ pub fn split(line: Str) -> Labeled? {
   }
 
   typed = as_typed(line).trim_start()
-  at = try typed.bytes.find_in(marks)
+  at = try typed.bytes.find_in(punctuation)
   (label, rest) = (typed[..at], typed[at + 1..])
   if not is_label(label) { return none }
   if typed[at - 1].is_digit() and typed[at] == '.' and rest.get(0) is some('0'..='9') {

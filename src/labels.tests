@@ -9,13 +9,13 @@ test "nothing else is a label" {
   expect split(each("4 1 + 2", "4: 1 + 2", "4] 1 + 2", "1 + 2.", "4", "")) is none
 }
 
-test "spaces of any kind are optional, before a label and after its mark" {
+test "spaces of any kind are optional, before a label and after its punctuation" {
   spaces = ["", "  ", "\t", "\u{a0}", " \u{2009}\u{202f}"]
   line = "{each("", "\u{feff}")}{each(spaces)}{each("9b.", "9b)")}{each(spaces)}1 + 2"
   expect split(line) == Labeled { label: "9b", rest: "1 + 2" }
 }
 
-test "only the first mark ends a label" {
+test "only the first full stop or bracket ends a label" {
   expect split("4.a) 1 + 2") == Labeled { label: "4", rest: "a) 1 + 2" }
   expect split("6.") == Labeled { label: "6", rest: "" }
 }

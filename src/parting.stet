@@ -14,9 +14,9 @@ pub fn first_difference(a: Script, b: Script) -> Size? {
   none
 }
 
-// The squares to point out, of those that one beat marks and the other doesn't. If they differ in
-// what they write, the crossing out and ruling that go with it would only be clutter. If they draw
-// the same, then it's from different digits, and those are pointed out.
+// The squares to point out, of those that one beat draws on and the other doesn't. If they differ
+// in what they write, the crossing out and ruling that go with it would only be clutter. If they
+// draw the same, then it's from different digits, and those are pointed out.
 pub fn disputed(a: Beat, b: Beat) -> List<Span> {
   if a.strokes == b.strokes { return in_only_one(highlighted(a), highlighted(b)) }
 
@@ -31,16 +31,16 @@ pub fn disputed(a: Beat, b: Beat) -> List<Span> {
 // Of these spans, those with a square that isn't the same on the two finished papers.
 pub fn still_disputed(spans: [Span], a: Script, b: Script) -> List<Span> {
   ringed = Set.of(spans.flat_map(span => cells(span)))
-  differing = Set.of(in_only_one(marks(a, ringed), marks(b, ringed)).map(((cell, _)) => cell))
+  differing = Set.of(in_only_one(contents(a, ringed), contents(b, ringed)).map(((cell, _)) => cell))
   spans.filter(span => cells(span).any(cell => differing.has(cell)))
 }
 
 // What a reader finds in a square, whenever it was put there. Its ink counts only in that a
 // placeholder 0 differs from a 0 that was worked out.
-type Mark = figure(text: Text, is_placeholder: Bool) | crossing_out
+type Content = figure(text: Text, is_placeholder: Bool) | crossing_out
 
-fn marks(paper: Script, among: Set<Cell>) -> List<(Cell, Mark)> {
-  var found = List<(Cell, Mark)>()
+fn contents(paper: Script, among: Set<Cell>) -> List<(Cell, Content)> {
+  var found = List<(Cell, Content)>()
   for beat in paper.beats {
     for stroke in beat.strokes {
       match stroke {

@@ -281,7 +281,7 @@ test "no slip is named or described until the pause begins, and then all are" (
       expect words.contains(unspaced("The correct working"))
       expect words.contains(unspaced(drawn.findings[0]))
       for mistake in taught.blamed() {
-        expect words.contains(mistake.slip.label()) == is_told
+        expect words.contains(mistake.slip.printed_name()) == is_told
         expect words.contains(unspaced(mistake.slip.description)) == is_told
       }
     }

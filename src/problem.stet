@@ -229,36 +229,38 @@ pub fn parse(text: Str) -> Exercise {
   Exercise { problem, pupil_answer: answer }
 }
 
-// A line isn't accepted if it has a label's mark before its equals sign.
-pub proof fn question_has_no(text: Str, mark: u8) {
-  require mark is '.' | ')'
-  claim if parse(text) returns _ { not as_typed(text).cut('=').0.bytes.has(mark) }
+// A line isn't accepted if it has a label's punctuation before its equals sign.
+pub proof fn question_has_no(text: Str, punctuation: u8) {
+  require punctuation is '.' | ')'
+  claim if parse(text) returns _ { not as_typed(text).cut('=').0.bytes.has(punctuation) }
 
   if parse(text) returns _ {
     question = as_typed(text).cut('=').0
-    mark_is_in_a_term(question, mark)
-    prove every term in terms_in(question) { not term.bytes.has(mark) } by {
-      numeral_has_no(term, mark)
+    punctuation_is_in_a_term(question, punctuation)
+    prove every term in terms_in(question) { not term.bytes.has(punctuation) } by {
+      numeral_has_no(term, punctuation)
     }
   }
 }
 
-proof fn mark_is_in_a_term(text: Str, mark: u8) {
-  require mark is '.' | ')'
-  claim if text.bytes.has(mark) { terms_in(text).any(term => term.bytes.has(mark)) }
+proof fn punctuation_is_in_a_term(text: Str, punctuation: u8) {
+  require punctuation is '.' | ')'
+  claim if text.bytes.has(punctuation) { terms_in(text).any(term => term.bytes.has(punctuation)) }
 
-  ascii_is_a_char(text, mark)
-  splitting_keeps(text.char_list(), char => operation_spelled(char) is not none, Char(mark))
-  prove every term in terms_in(text) { term.bytes.has(mark) == utf8_chars(term).has(mark) } by {
-    ascii_is_a_char(term, mark)
+  ascii_is_a_char(text, punctuation)
+  splitting_keeps(text.char_list(), char => operation_spelled(char) is not none, Char(punctuation))
+  prove every term in terms_in(text) {
+    term.bytes.has(punctuation) == utf8_chars(term).has(punctuation)
+  } by {
+    ascii_is_a_char(term, punctuation)
   }
 }
 
-proof fn numeral_has_no(text: [u8], mark: u8) {
-  require is_utf8(text), mark is '.' | ')'
-  claim if is_numeral(text.trim()) { not text.has(mark) }
+proof fn numeral_has_no(text: [u8], punctuation: u8) {
+  require is_utf8(text), punctuation is '.' | ')'
+  claim if is_numeral(text.trim()) { not text.has(punctuation) }
 
-  number.numeral_lacks(text.trim(), mark)
+  number.numeral_lacks(text.trim(), punctuation)
 }
 
 proof fn ascii_is_a_char(text: [u8], byte: u8) {

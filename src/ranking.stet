@@ -6,11 +6,11 @@ import ./slips { Slip }
 pub data Standing { slip: Slip, in_favor: List<Size>, against: List<Size> }
 
 // It has every problem that's for its slip and every one against, each once and in order.
-pub spec fn Standing.is_true_to(self, marks: [Marked]) -> Bool {
-  @in_favor == range_list(0, marks.size)
-      .filter(at => marks.get(at) is some(marked) and marked.is_for(@slip))
-    and @against == range_list(0, marks.size)
-      .filter(at => marks.get(at) is some(marked) and marked.is_against(@slip))
+pub spec fn Standing.is_true_to(self, problems: [Marked]) -> Bool {
+  @in_favor == range_list(0, problems.size)
+      .filter(at => problems.get(at) is some(marked) and marked.is_for(@slip))
+    and @against == range_list(0, problems.size)
+      .filter(at => problems.get(at) is some(marked) and marked.is_against(@slip))
 }
 
 // How many problems are for a slip, and how many are against it.
@@ -20,11 +20,11 @@ pub spec fn Standing.score(self) -> Score {
   Score { slip: @slip, in_favor: @in_favor.size, against: @against.size }
 }
 
-spec fn score_of(slip: Slip, marks: [Marked]) -> Score {
+spec fn score_of(slip: Slip, problems: [Marked]) -> Score {
   Score {
     slip,
-    in_favor: marks.count(marked => marked.is_for(slip)),
-    against: marks.count(marked => marked.is_against(slip)),
+    in_favor: problems.count(marked => marked.is_for(slip)),
+    against: problems.count(marked => marked.is_against(slip)),
   }
 }
 
@@ -34,11 +34,13 @@ spec fn Score.outranks(self, other: Score) -> Bool {
   Int(@slip) < Int(other.slip)
 }
 
-fn Standing.new(slip: Slip, marks: [Marked]) -> Standing {
-  claim result.slip == slip and result.is_true_to(marks) and result.score() == score_of(slip, marks)
+fn Standing.new(slip: Slip, problems: [Marked]) -> Standing {
+  claim result.slip == slip
+    and result.is_true_to(problems)
+    and result.score() == score_of(slip, problems)
 
   var in_favor = List<Size>(), against = List<Size>()
-  for at, marked in marks {
+  for at, marked in problems {
     if marked.is_for(slip) { in_favor.push(at) }
     if marked.is_against(slip) { against.push(at) }
   }
@@ -47,19 +49,19 @@ fn Standing.new(slip: Slip, marks: [Marked]) -> Standing {
 }
 
 // Each slip that has a problem for it, best supported first.
-pub fn rank(marks: [Marked]) -> List<Standing> {
-  claim every standing in result { standing.is_true_to(marks) and standing.in_favor.size > 0 }
-  claim every standing in result { standing.score() == score_of(standing.slip, marks) }
+pub fn rank(problems: [Marked]) -> List<Standing> {
+  claim every standing in result { standing.is_true_to(problems) and standing.in_favor.size > 0 }
+  claim every standing in result { standing.score() == score_of(standing.slip, problems) }
   claim every slip in Slip.all {
-    if marks.any(marked => marked.is_for(slip)) { result.any(standing => standing.slip == slip) }
+    if problems.any(marked => marked.is_for(slip)) { result.any(standing => standing.slip == slip) }
   }
 
   claim every later in 0..result.size {
     every at in 0..later { result[at].score().outranks(result[later].score()) }
   }
 
-  supported = Slip.all.filter(slip => marks.any(marked => marked.is_for(slip)))
-  standings = supported.map(slip => Standing(slip, marks))
+  supported = Slip.all.filter(slip => problems.any(marked => marked.is_for(slip)))
+  standings = supported.map(slip => Standing(slip, problems))
   spec unsorted = standings
   prove unsorted.all_distinct(standing => standing.slip)
   prove every standing in unsorted { standing.in_favor.size > 0 }
@@ -69,18 +71,18 @@ pub fn rank(marks: [Marked]) -> List<Standing> {
   )
 }
 
-pub proof fn shuffling_changes_nothing(marks: [Marked], shuffled: [Marked]) {
-  require is_permutation(marks, shuffled)
-  claim if rank(marks) returns a and rank(shuffled) returns b {
+pub proof fn shuffling_changes_nothing(problems: [Marked], shuffled: [Marked]) {
+  require is_permutation(problems, shuffled)
+  claim if rank(problems) returns a and rank(shuffled) returns b {
     a.map(standing => standing.score()) == b.map(standing => standing.score())
   }
 
-  prove every slip: Slip { score_of(slip, marks) == score_of(slip, shuffled) } by {
-    permutation_filter(marks, shuffled, marked => marked.is_for(slip))
-    permutation_filter(marks, shuffled, marked => marked.is_against(slip))
+  prove every slip: Slip { score_of(slip, problems) == score_of(slip, shuffled) } by {
+    permutation_filter(problems, shuffled, marked => marked.is_for(slip))
+    permutation_filter(problems, shuffled, marked => marked.is_against(slip))
   }
 
-  if rank(marks) returns a and rank(shuffled) returns b {
+  if rank(problems) returns a and rank(shuffled) returns b {
     same_members_sorted(
       a.map(standing => standing.score()),
       b.map(standing => standing.score()),
@@ -99,7 +101,7 @@ pub fn twin_of_first(ranked: [Standing]) -> Slip? {
 
 // Such as "nines-for-free (for: 1, 3; against: 2): Borrows across zeros, but …".
 pub fn Standing.summary(self, names: [Text]) -> Text {
-  "{@slip.label()} (for: {named(@in_favor, names)}; against: {named(@against, names)}): {@slip.description}"
+  "{@slip.printed_name()} (for: {named(@in_favor, names)}; against: {named(@against, names)}): {@slip.description}"
 }
 
 fn named(positions: [Size], names: [Text]) -> Text {

@@ -22,12 +22,12 @@ pub fn headline(pupil: Answer, verdict: Verdict) -> Text {
 // Such as "forgets-carries, once, in the tens column of row 2". The column is the paper's, so it
 // counts a row's placeholder zeros.
 pub fn title(mistake: Mistake) -> Text {
-  claim result.starts_with(mistake.slip.label())
+  claim result.starts_with(mistake.slip.printed_name())
 
-  site = mistake.only_at else return mistake.slip.label()
+  site = mistake.only_at else return mistake.slip.printed_name()
   of_row = if site.row is some(row) { " of row {row + 1}" } else { "" }
   column = number.column_name(site.place + (site.row else 0))
-  "{mistake.slip.label()}, once, in {column}{of_row}"
+  "{mistake.slip.printed_name()}, once, in {column}{of_row}"
 }
 
 pub fn blame_lines(verdict: Verdict) -> List<Text> {

@@ -35,7 +35,7 @@ pub data Script { beats: List<Beat> = [] }
 
 pub fn Cell.span(self) -> Span { Span { left: @x, right: @x, y: @y } }
 
-// The squares that a stroke marks.
+// The squares that a stroke is drawn on.
 pub fn Stroke.span(self) -> Span {
   match self {
     :write(figure) => figure.cell.span()

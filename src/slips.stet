@@ -36,8 +36,8 @@ pub table Slip              | operations: [Operation]         | description: Str
   remainder_too_big         | [:division]                     | "Makes the last digit one too small, so the remainder is too big."
 }
 
-// The name that's printed and typed.
-pub fn Slip.label(self) -> Text { @name.replace("_", "-") }
+// Such as "forgets-carries".
+pub fn Slip.printed_name(self) -> Text { @name.replace("_", "-") }
 
 // A column of the working. `row` is a row of a multiplication, or none for the line that has the
 // answer. In a row, `place` starts after the placeholder zeros.

@@ -66,8 +66,8 @@ test "a slip of another operation gives no answer" (sample: Sample, slip: Slip) 
 
 // The tests below start from a pupil, and not from the catalog, so they notice a slip that it
 // lacks.
-fn is_blamed(line: Str, label: Str) -> Bool {
-  Lesson(problems.parse(line)).blamed().any(mistake => mistake.slip.label() == label)
+fn is_blamed(line: Str, name: Str) -> Bool {
+  Lesson(problems.parse(line)).blamed().any(mistake => mistake.slip.printed_name() == name)
 }
 
 test "any wrong answer of a pupil who never carries is put down to that" (sample: Sample) {
@@ -79,10 +79,10 @@ test "any wrong answer of a pupil who never carries is put down to that" (sample
 
 test "so is any of a pupil who divides each digit alone" (sample: Sample, keeps_remainder: Bool) {
   dividend = question_of(sample.problem()).numbers[0]
-  label = if keeps_remainder { "each-digit-alone" } else { "each-digit-no-remainder" }
+  name = if keeps_remainder { "each-digit-alone" } else { "each-digit-no-remainder" }
   for divisor in 1..10 {
     answer = model.each_digit_alone(dividend, divisor, keeps_remainder) else panic("it's one digit")
     exact = Question { operation: :division, numbers: [dividend, divisor] }.exact()
-    expect is_blamed("{dividend} / {divisor} = {answer}", label) == (answer != exact)
+    expect is_blamed("{dividend} / {divisor} = {answer}", name) == (answer != exact)
   }
 }

@@ -6,21 +6,21 @@ import ./picture { Picture }
 import ./problem { Exercise }
 import ./ranking { Standing }
 
-pub type Survey { pub readonly marks: List<Marked>, pub readonly ranked: List<Standing> }
-  claim @marks.size > 0 and if ranking.rank(@marks) returns ranked { @ranked == ranked }
+pub type Survey { pub readonly problems: List<Marked>, pub readonly ranked: List<Standing> }
+  claim @problems.size > 0 and if ranking.rank(@problems) returns ranked { @ranked == ranked }
 
 pub fn Survey.new(exercises: [Exercise]) -> Survey {
   require exercises.size > 0
-  claim result.marks.map(marked => marked.exercise) == exercises
+  claim result.problems.map(marked => marked.exercise) == exercises
 
-  marks = exercises.map(exercise => Marked(exercise))
-  Survey { marks, ranked: ranking.rank(marks) }
+  problems = exercises.map(exercise => Marked(exercise))
+  Survey { problems, ranked: ranking.rank(problems) }
 }
 
 fn Survey.totals(self) -> Text {
-  right = @marks.count(marked => marked.is_right())
-  wrong = @marks.count(marked => marked.is_wrong())
-  unanswered = @marks.count(marked => marked.is_unanswered())
+  right = @problems.count(marked => marked.is_right())
+  wrong = @problems.count(marked => marked.is_wrong())
+  unanswered = @problems.count(marked => marked.is_unanswered())
   "Right: {right}. Wrong: {wrong}. Unanswered: {unanswered}."
 }
 
@@ -32,25 +32,25 @@ fn Survey.follow_up(self) -> FollowUp? {
       operation: next.problem.operation(),
     })
       and ranking.twin_of_first(@ranked) == next.second.slip
-      and every marked in @marks { marked.exercise.problem != next.problem }
+      and every marked in @problems { marked.exercise.problem != next.problem }
   }
 
   second = try ranking.twin_of_first(@ranked)
   best = @ranked[0]
-  problems = @marks.map(marked => marked.exercise.problem)
-  twins = Twins { first: best.slip, second, operation: problems[best.in_favor[0]].operation() }
-  twins.follow_up(asked: Set.of(problems))
+  operation = @problems[best.in_favor[0]].exercise.problem.operation()
+  asked = Set.of(@problems.map(marked => marked.exercise.problem))
+  Twins { first: best.slip, second, operation }.follow_up(asked)
 }
 
 // Calls each problem by the name at its position.
 pub fn Survey.summary(self, names: [Text]) -> List<Text> {
-  require names.size == @marks.size
-  claim every at, marked in @marks { result[at] == "{names[at]}. {marked.summary()}" }
+  require names.size == @problems.size
+  claim every at, marked in @problems { result[at] == "{names[at]}. {marked.summary()}" }
   claim every at, standing in @ranked {
-    result[@marks.size + 2 + at] == "{at + 1}. {standing.summary(names)}"
+    result[@problems.size + 2 + at] == "{at + 1}. {standing.summary(names)}"
   }
 
-  var lines = List<Text>.filled_by(@marks.size, at => "{names[at]}. {@marks[at].summary()}")
+  var lines = List<Text>.filled_by(@problems.size, at => "{names[at]}. {@problems[at].summary()}")
   lines.push(@totals())
   if not @ranked.is_empty() { lines.push("Slips, best supported first:") }
   lines.append(numbered(@ranked.map(standing => standing.summary(names))))
@@ -69,11 +69,11 @@ pub fn Survey.picture(self, at: Size) -> Picture {
   require at == 0 or at < @ranked.size
 
   if @ranked.is_empty() {
-    marked = @marks[@marks.find_where(each => each.is_wrong()) else 0]
+    marked = @problems[@problems.find_where(each => each.is_wrong()) else 0]
     return Lesson(marked.exercise).picture(none)
   }
 
   standing = @ranked[at]
-  taught = Lesson(@marks[standing.in_favor[0]].exercise)
+  taught = Lesson(@problems[standing.in_favor[0]].exercise)
   taught.picture(taught.blamed().first_where(mistake => mistake.slip == standing.slip))
 }

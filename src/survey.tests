@@ -79,7 +79,7 @@ fn report_by_hand(exercises: [Exercise], names: [Text]) -> List<Text> {
     if at == 0 { lines.push("Slips, best supported first:") }
     (pros, cons) = (with_commas(tally.pros, names), with_commas(tally.cons, names))
     lines.push(
-      "{at + 1}. {tally.slip.label()} (for: {pros}; against: {cons}): {tally.slip.description}"
+      "{at + 1}. {tally.slip.printed_name()} (for: {pros}; against: {cons}): {tally.slip.description}"
     )
   }
 
@@ -104,8 +104,8 @@ test "the report is what I'd get by running each problem alone, and tallying" (p
 // Does as the line says, and adds each of its answers to the sheet in turn.
 fn check_follow_up(line: Str, first: Tally, second: Tally, exercises: [Exercise]) {
   [asked, one, other] = line.trim_prefix("To tell them apart, ask ")
-      .replace(": {first.slip.label()} gives ", "|")
-      .replace(", and {second.slip.label()} gives ", "|")
+      .replace(": {first.slip.printed_name()} gives ", "|")
+      .replace(", and {second.slip.printed_name()} gives ", "|")
       .split('|')
       .map(part => Text(part))[..]
     else panic("it names the wrong slips: {line}")
