@@ -3,6 +3,7 @@ import ./lesson { Lesson }
 import ./picture { Picture }
 import ./problem { Exercise }
 import ./sheet { Sheet }
+import ./sheet_report
 import ./survey { Survey }
 
 pub type Input = problem(Exercise) | sheet(Sheet)
@@ -30,12 +31,12 @@ pub fn Findings.new(take input: Input) -> Findings {
 pub fn Findings.summary(self) -> List<Text> {
   claim match self {
     :problem(taught) => result == taught.summary()
-    :sheet(surveyed, names) => result == surveyed.summary(names)
+    :sheet(surveyed, names) => result == sheet_report.summary(surveyed, names)
   }
 
   match self {
     :problem(taught) => taught.summary()
-    :sheet(surveyed, names) => surveyed.summary(names)
+    :sheet(surveyed, names) => sheet_report.summary(surveyed, names)
   }
 }
 

@@ -12,12 +12,6 @@ pub data Outcome { slip: Slip, answer: Answer }
 
 pub data FollowUp { problem: Problem, first: Outcome, second: Outcome }
 
-pub fn FollowUp.summary(self) -> Text {
-  "To tell them apart, ask {@problem}: {@first.summary()}, and {@second.summary()}."
-}
-
-fn Outcome.summary(self) -> Text { "{@slip.printed_name()} gives {@answer}" }
-
 // Returns none if the habit gives no answer.
 fn Outcome.of(slip: Slip, problem: Problem) -> Outcome? {
   Outcome { slip, answer: (try working.mistaken(problem, Mistake { slip })).answer() }

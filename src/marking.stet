@@ -2,7 +2,6 @@
 import ./diagnosis { Verdict }
 import ./lesson { Lesson }
 import ./problem { Answer, Exercise }
-import ./report
 import ./slips { Mistake, Slip }
 import ./working { is_exact }
 
@@ -55,18 +54,4 @@ pub fn Marked.is_against(self, slip: Slip) -> Bool {
   made = working.mistaken(@exercise.problem, Mistake { slip }) else return false
   proof diagnosis.only_one_answer(@exercise.problem, @exact, made.answer())
   made.answer() != @exact
-}
-
-// Such as "503 − 278 = 225: wrote 325 (zero-becomes-nine; nines-for-free)".
-pub fn Marked.summary(self) -> Text { "{@exercise.problem} = {@exact}: {@remark()}" }
-
-fn Marked.remark(self) -> Text {
-  pupil = @exercise.pupil_answer else return "unanswered"
-  some(:wrong(blamed)) = @verdict else return "right"
-  "wrote {pupil} ({listed(blamed)})"
-}
-
-fn listed(blamed: [Mistake]) -> Text {
-  if blamed.is_empty() { return "no slip fits" }
-  blamed.map(mistake => report.title(mistake)).join("; ")
 }

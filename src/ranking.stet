@@ -98,12 +98,3 @@ pub fn twin_of_first(ranked: [Standing]) -> Slip? {
     other => other.in_favor == first.in_favor and other.against.size == first.against.size
   )?.slip
 }
-
-// Such as "nines-for-free (for: 1, 3; against: 2): Borrows across zeros, but …".
-pub fn Standing.summary(self, names: [Text]) -> Text {
-  "{@slip.printed_name()} (for: {named(@in_favor, names)}; against: {named(@against, names)}): {@slip.description}"
-}
-
-fn named(positions: [Size], names: [Text]) -> Text {
-  if positions.is_empty() { "none" } else { positions.map(at => names[at]).join(", ") }
-}

@@ -1,4 +1,4 @@
-// The findings in words.
+// One problem's findings in words. A sheet's are in sheet_report.stet.
 import ./diagnosis { Verdict }
 import ./number
 import ./problem { Answer }
@@ -39,10 +39,11 @@ pub fn blame_lines(verdict: Verdict) -> List<Text> {
   }
 
   :wrong(blamed) = verdict else return []
-  var lines = List<Text>()
-  for at, mistake in blamed {
-    lines.push("{at + 1}. {title(mistake)}: {mistake.slip.description}")
-  }
+  numbered(blamed.map(mistake => "{title(mistake)}: {mistake.slip.description}"))
+}
 
-  lines
+pub fn numbered(lines: [Text]) -> List<Text> {
+  claim result.size == lines.size and every at, line in lines { result[at] == "{at + 1}. {line}" }
+
+  List<Text>.filled_by(lines.size, at => "{at + 1}. {lines[at]}")
 }

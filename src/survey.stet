@@ -1,4 +1,5 @@
-// Puts together all that's said and shown about a whole sheet.
+// Puts together all that's found and shown about a whole sheet. Its wording is in
+// sheet_report.stet.
 import ./follow_up { FollowUp, Twins }
 import ./lesson { Lesson }
 import ./marking { Marked }
@@ -17,14 +18,7 @@ pub fn Survey.new(exercises: [Exercise]) -> Survey {
   Survey { problems, ranked: ranking.rank(problems) }
 }
 
-fn Survey.totals(self) -> Text {
-  right = @problems.count(marked => marked.is_right())
-  wrong = @problems.count(marked => marked.is_wrong())
-  unanswered = @problems.count(marked => marked.is_unanswered())
-  "Right: {right}. Wrong: {wrong}. Unanswered: {unanswered}."
-}
-
-fn Survey.follow_up(self) -> FollowUp? {
+pub fn Survey.follow_up(self) -> FollowUp? {
   claim if result is some(next) {
     next.tells_apart(Twins {
       first: @ranked[0].slip,
@@ -40,28 +34,6 @@ fn Survey.follow_up(self) -> FollowUp? {
   operation = @problems[best.in_favor[0]].exercise.problem.operation()
   asked = Set.of(@problems.map(marked => marked.exercise.problem))
   Twins { first: best.slip, second, operation }.follow_up(asked)
-}
-
-// Calls each problem by the name at its position.
-pub fn Survey.summary(self, names: [Text]) -> List<Text> {
-  require names.size == @problems.size
-  claim every at, marked in @problems { result[at] == "{names[at]}. {marked.summary()}" }
-  claim every at, standing in @ranked {
-    result[@problems.size + 2 + at] == "{at + 1}. {standing.summary(names)}"
-  }
-
-  var lines = List<Text>.filled_by(@problems.size, at => "{names[at]}. {@problems[at].summary()}")
-  lines.push(@totals())
-  if not @ranked.is_empty() { lines.push("Slips, best supported first:") }
-  lines.append(numbered(@ranked.map(standing => standing.summary(names))))
-  if @follow_up() is some(next) { lines.push(next.summary()) }
-  lines
-}
-
-fn numbered(lines: [Text]) -> List<Text> {
-  claim result.size == lines.size and every at, line in lines { result[at] == "{at + 1}. {line}" }
-
-  List<Text>.filled_by(lines.size, at => "{at + 1}. {lines[at]}")
 }
 
 // Replays the slip at this position in the ranking, in the first problem that's for it.

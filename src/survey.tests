@@ -5,6 +5,7 @@ import ./number { Digit }
 import ./problem as problems { Answer }
 import ./report
 import ./sheet
+import ./sheet_report { summary }
 import ./slips { Mistake, Slip }
 
 // A line of a sheet. The pupil's answer may be right, or that of any mistake.
@@ -89,7 +90,7 @@ fn report_by_hand(exercises: [Exercise], names: [Text]) -> List<Text> {
 test "the report is what I'd get by running each problem alone, and tallying" (page: Page) {
   exercises = page.map(line => line.exercise())
   names = List<Text>.filled_by(page.size, at => "{at + 1}")
-  (said, expected) = (Survey(exercises).summary(names), report_by_hand(exercises, names))
+  (said, expected) = (summary(Survey(exercises), names), report_by_hand(exercises, names))
   expect said.first_items(expected.size) == expected
 
   ranked = ranked_by_hand(exercises)
@@ -138,7 +139,7 @@ test "shuffling a sheet changes neither the ranking nor the counts" (page: Page,
 
 fn last_line(page: Str) -> Text {
   read = sheet.parse(page)
-  Survey(read.exercises).summary(read.names).last() else panic("no report")
+  summary(Survey(read.exercises), read.names).last() else panic("no report")
 }
 
 test "a twin is told from the first slip by a problem that isn't on the sheet" {
@@ -238,6 +239,6 @@ test "labels change only the names in the report" (page: LabeledPage) {
 
   surveyed = Survey(with_labels.exercises)
   expected = report_by_hand(without.exercises, names)
-  follow_up = surveyed.summary(without.names)[expected.size..]
-  expect surveyed.summary(with_labels.names) == expected + follow_up
+  follow_up = summary(surveyed, without.names)[expected.size..]
+  expect summary(surveyed, with_labels.names) == expected + follow_up
 }
