@@ -205,11 +205,6 @@ pub proof fn fits_its_columns(digits: [Int], width: Int) {
   claim 0 <= worth_below(digits, width) < 10.power(width)
 }
 
-pub proof fn same_columns(a: [Int], b: [Int], width: Int) {
-  require every place in 0..width { (a.get(place) else 0) == (b.get(place) else 0) }
-  claim worth_below(a, width) == worth_below(b, width)
-}
-
 pub proof fn worth_of_push(columns: [Int], top: Int) {
   claim worth(columns + [top]) == worth(columns) + top * 10.power(columns.size)
 }
@@ -226,13 +221,8 @@ pub proof fn worth_of_join(low: [Int], high: [Int], width: Int) {
 
   if width > 0 {
     worth_of_join(low, high, width - 1)
-    powers_multiply(low.size, width - 1)
+    power_of_sum(10, low.size, width - 1)
   }
-}
-
-proof fn powers_multiply(a: Int, b: Int) {
-  require a >= 0, b >= 0
-  claim 10.power(a + b) == 10.power(a) * 10.power(b)
 }
 
 pub proof fn one_column_changes(before: [Int], after: [Int], place: Int, width: Int) {
