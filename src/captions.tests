@@ -237,7 +237,7 @@ test "each caption is true of the paper as it stands" (sample: Sample) {
   check_captions(sample.problem())
 }
 
-test "so it is in a long column, and beyond the columns that have names" {
+test "each caption is true in a long column, and beyond the columns that have names" {
   check_captions(:add(List.filled(each(8, 9, 200), n("989"))))
   (a, b) = (n("900010007"), n("12345678"))
   check_captions(each(Problem.subtract(a, b), :multiply(n("47"), b), :divide(a, b)))

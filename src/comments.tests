@@ -18,7 +18,7 @@ test "anything after a break is in doubt, even another comment" {
   expect doubt_in("#{each("", " Part B")}{each(breaks)}{after}") == :runs_on
 }
 
-test "spaces and more breaks aren't" {
+test "spaces and more breaks after a break put no comment in doubt" {
   after = each("", " \t", "\u{a0}\u{2009}\u{202f}\u{3000}")
   expect doubt_in("# Part B{each(breaks)}{after}{each(breaks)}{after}") is none
 }

@@ -100,7 +100,7 @@ test "a carry or a borrow that's forgotten just once is placed" {
   expect verdict_on("347 x 26 = 8022") == "forgets-carries, once, in the hundreds column"
 }
 
-test "so it is far to the left, and in a late row" {
+test "a lapse is placed far to the left, and in a late row" {
   zeros = "0".repeat(40)
   expect verdict_on("155{zeros} + 155{zeros} = 200{zeros}") == "forgets-carries"
   expect verdict_on("478{zeros} + 365{zeros} = 743{zeros}")

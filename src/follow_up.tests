@@ -60,7 +60,7 @@ test "a habit that's said to have no chance gives no wrong answer" (sample: Samp
   check_chances(sample.problem())
 }
 
-test "so it is on all numbers of up to four digits that are made of 0, 1 and 9" {
+test "the shortcut skips no wrong answer on numbers of up to four digits made of 0, 1 and 9" {
   set_time_limit(120s)
   var numbers: List<Size> = [0]
   for _ in 0..4 {

@@ -3,7 +3,7 @@ test "a label is digits, a letter, or digits and then a letter, and is kept as i
   expect split("{label}{each(".", ")")} 1 + 2") == Labeled { label, rest: "1 + 2" }
 }
 
-test "nothing else is a label" {
+test "only digits, a letter, or digits and a letter, with their punctuation, are a label" {
   label = each("", "ii", "b9", "9bb", "9b2", "9 b", "4 ", "(4", "-4", "1,000", "é", "4é", "٤", "_")
   expect split("{label}{each(".", ")")} 1 + 2") is none
   expect split(each("4 1 + 2", "4: 1 + 2", "4] 1 + 2", "1 + 2.", "4", "")) is none
@@ -25,12 +25,12 @@ test "what could be a decimal isn't taken for a label" {
   expect split("{each("", " ", "\u{feff}\u{a0}")}{line}") fails CouldBeDecimal {}
 }
 
-test "a space, a bracket or a letter shows that it's no decimal" {
+test "a space, a bracket or a letter shows that a label is no decimal" {
   expect split(each("2. 5 x 4", "2.\u{2009}5 x 4", "2)5 x 4"))
     == Labeled { label: "2", rest: "5 x 4" }
   expect split("2a.5 x 4") == Labeled { label: "2a", rest: "5 x 4" }
 }
 
-test "no text makes it panic" (text: Text) {
+test "no text makes splitting off a label panic" (text: Text) {
   _ = split(text) catch _ {}
 }

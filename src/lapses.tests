@@ -13,6 +13,6 @@ test "any single lapse that spoils the answer is suspected" (sample: Sample) {
   check_every_lapse(sample.problem())
 }
 
-test "so is a carry that itself ends in 0" {
+test "a forgotten carry that itself ends in 0 is suspected" {
   check_every_lapse(:add(List.filled(20, helpers.n("555"))))
 }

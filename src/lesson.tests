@@ -55,7 +55,7 @@ test "any mistake that spoils the answer is blamed, and its replay pauses at her
   check_replays(sample.problem())
 }
 
-test "so it is in every row and column of a long problem" {
+test "mistakes are blamed and paused at in every row and column of a long problem" {
   set_time_limit(120s)
   (long, other) = (n("9003718".repeat(6)), n("4827096".repeat(6)))
   check_replays(
@@ -69,7 +69,7 @@ test "so it is in every row and column of a long problem" {
   )
 }
 
-test "so it is in short problems that are full of zeros and ones" {
+test "mistakes are blamed and paused at in short problems that are full of zeros and ones" {
   set_time_limit(120s)
   numbers = [0, 1, 7, 10, 11, 17, 70, 71, 100, 101, 107, 110, 170, 177, 700, 707, 770]
   for a in numbers {

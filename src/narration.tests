@@ -76,7 +76,7 @@ test "numbers that are lined up on the left are drawn so" {
     """
 }
 
-test "so is a 0 among them" {
+test "a 0 among numbers that are lined up on the left is drawn on the left too" {
   expect acted("345 + 12 + 0", :lines_up_left).page().join("\n") == """
         3  4  5
         1  2

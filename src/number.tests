@@ -9,7 +9,7 @@ test "numbers are read as they're typed" {
   expect reread("98765432109876543210987654321") == "98765432109876543210987654321"
 }
 
-test "anything else is refused" {
+test "text that isn't a whole number is refused" {
   expect reread(each("", ",", "3,5", "1234,567", ",123", "123,", "1.5", "-1", "1 2", "1e3")) is none
 }
 

@@ -165,7 +165,7 @@ test "the paper has the working's digits, each in its square, and no others" (sa
   check_pages(sample.problem())
 }
 
-test "so it has with carries of several digits, and with long numbers" {
+test "the paper has just the working's digits with long carries, and with long numbers" {
   check_pages(:add(List.filled(each(12, 200), n("989"))))
   (a, b) = (n("900000000000100000000000007"), n("99999990000001"))
   check_pages(each(Problem.add([a, b]), :subtract(a, b), :multiply(a, b), :divide(a, b)))

@@ -39,13 +39,13 @@ test "workings part at the slip itself, and not before or after" {
   expect at_parting("75 / 3", :loses_leftovers).ends_with("forgotten. Bring down the 5 to make 5.")
 }
 
-test "they part at a slip that happens to write the right digit" {
+test "workings part at a slip that happens to write the right digit" {
   expect at_parting("105 x 26", :column_by_column)
     == "0 × 6 = 0, and 3 carried makes 3. Write 3. | 0 × 2 = 0, and 3 carried makes 3. Write 3."
   expect at_parting("12 x 33", :column_by_column) == "1 × 3 = 3. Write 3. | 1 × 3 = 3. Write 3."
 }
 
-test "they're at the same step when they part" {
+test "workings are at the same step when they part" {
   expect at_parting("34 x 20", :column_by_column)
     == "3 × 0 = 0. Write nothing, as the row is still 0. | 3 × 2 = 6. Write 6."
   expect at_parting("340 x 20", :times_zero_is_same) == "340 × 0 = 0. | 340 × 0 = 340."
@@ -59,7 +59,7 @@ test "a missing carry's square is the one in dispute" {
   expect disputed(a.beats[1], b.beats[1]) == [cell_at(1, -1).span()]
 }
 
-test "if they write the same from different digits, those digits are in dispute" {
+test "if two workings write the same from different digits, those digits are in dispute" {
   (a, b) = both_papers(problems.parse("105 x 26").problem, Mistake { slip: :column_by_column })
     else panic("no slip")
   expect disputed(a.beats[2], b.beats[2]) == [cell_at(0, 1).span(), cell_at(1, 1).span()]

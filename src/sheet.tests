@@ -117,7 +117,7 @@ test "a sheet that's accepted has every problem that she sees on it" (seen: List
   for count in 0..=seen.size { check_none_lost(seen[..count]) }
 }
 
-test "so it has with any two lines" {
+test "no problem is lost from any two lines, however they're written and ended" {
   var lines = List<SeenLine>()
   for indent in Indent.all {
     for writing in Writing.all {

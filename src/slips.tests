@@ -18,7 +18,7 @@ test "each slip gives the answer that its description says" (sample: Sample) {
   check_slips(sample.problem())
 }
 
-test "so it does on all short numbers made of 0, 1, 6 and 9" {
+test "each slip matches its description on all short numbers made of 0, 1, 6 and 9" {
   var numbers: List<Text> = [""]
   for _ in 0..3 {
     numbers = numbers.flat_map(head => ["0", "1", "6", "9"].map(last => head + last))
@@ -32,7 +32,7 @@ test "so it does on all short numbers made of 0, 1, 6 and 9" {
   }
 }
 
-test "so it does across long runs of zeros" {
+test "each slip matches its description across long runs of zeros" {
   top = n(each("1000000", "7000003", "7010003", "5001001", "9000100"))
   bottom = n(each("1", "8", "278", "1008", "90909", "999999"))
   check_slips(each(Problem.subtract(top, bottom), :multiply(top, bottom), :divide(top, bottom)))
@@ -77,7 +77,10 @@ test "any wrong answer of a pupil who never carries is put down to that" (sample
   expect is_blamed("{problem} = {answer}", "never-carries") == ("{answer}" != question.exact())
 }
 
-test "so is any of a pupil who divides each digit alone" (sample: Sample, keeps_remainder: Bool) {
+test "any wrong answer of a pupil who divides each digit alone is put down to that" (
+  sample: Sample,
+  keeps_remainder: Bool,
+) {
   dividend = question_of(sample.problem()).numbers[0]
   name = if keeps_remainder { "each-digit-alone" } else { "each-digit-no-remainder" }
   for divisor in 1..10 {
