@@ -1,8 +1,8 @@
 // Watches a script as a pupil would. Each sentence has to speak of the digits that are highlighted,
 // to say what's then written, and to have its sums right. A sentence of an unknown form fails.
-import ./helpers { Sample, every_telling, n }
+import ./helpers { Sample, every_telling, figures_in, n }
 import ./problem { Problem }
-import ./script { Beat, Cell, Figure, Ink, Span }
+import ./script { Beat, Cell, Ink, Span }
 import ./slips { Slip }
 
 // A sentence such as "8 + 7 = 15" has the form "# + # = #", and the numbers 8, 7 and 15.
@@ -21,13 +21,10 @@ fn Sentence.new(words: Str) -> Sentence {
 
 fn read(digits: Str) -> Int { digits.to_int() else panic("not a number: {digits}") }
 
-fn Beat.figures(self) -> List<Figure> {
-  @strokes.filter_map(stroke => if stroke is :write(figure) { figure } else { none })
-}
-
 // The number that a beat writes in this ink, if any.
 fn Beat.writes(self, ink: Ink) -> Int? {
-  digits = @figures().filter(figure => figure.ink == ink and figure.text.to_int() is not none)
+  digits =
+    figures_in(@strokes).filter(figure => figure.ink == ink and figure.text.to_int() is not none)
   digits.sorted_by(figure => figure.cell.x).map(figure => figure.text).join("").to_int()
 }
 
@@ -79,7 +76,7 @@ fn Viewer.hears_carrying(edit self, said: Sentence, seen: [Int], beat: Beat) -> 
       @slip is some(:no_placeholders) and seen == [digit]
     (form, [digit, .., zeros]) if form.starts_with("The # is in ") => seen == [digit]
       and zeros == -beat.focus[0].left
-      and beat.figures().size == zeros
+      and figures_in(beat.strokes).size == zeros
       and form.contains(" in {column_words(zeros)}, so")
       and (zeros < 6 or said.numbers[1] == zeros + 1)
     ("Cross out the old carries", []) => beat.strokes.any(stroke => stroke is :cross_out(_, _))
@@ -103,8 +100,9 @@ fn Viewer.is_product(self, a: Int, b: Int, product: Int) -> Bool {
 
 fn Viewer.hears_borrowing(edit self, said: Sentence, seen: [Int], beat: Beat) -> Bool? {
   pencil = beat.writes(:pencil)
-  rewritten =
-    beat.figures().filter(figure => figure.ink is :borrow).map(figure => read(figure.text))
+  rewritten = figures_in(beat.strokes)
+    .filter(figure => figure.ink is :borrow)
+    .map(figure => read(figure.text))
   (action, fate) = said.form.cut_text(": ")
   numbers = said.numbers[action.count("#") * Int(fate is not none)..]
   match (fate else action, numbers) {
@@ -163,7 +161,7 @@ fn Viewer.hears_dividing(edit self, said: Sentence, seen: [Int], beat: Beat) -> 
     ("Write nothing, and move on", []) => beat.strokes.size == beat.caption.count("is forgotten")
       and beat.strokes.all(stroke => stroke is :cross_out(_, _))
     ("Bring down the # to make #", [digit, part]) => {
-      to = beat.figures()[0].cell
+      to = figures_in(beat.strokes)[0].cell
       crossed = beat.strokes.any(stroke => stroke is :cross_out(_, _))
       beside = if crossed { 0 } else { @read(Span { left: 0, right: to.x, y: to.y }) else 0 }
       seen == [digit] and pencil == digit and part == beside * 10 + digit
@@ -172,7 +170,7 @@ fn Viewer.hears_dividing(edit self, said: Sentence, seen: [Int], beat: Beat) -> 
       // It stands where the next digit is brought down to, or else in the dividend, before that
       // digit.
       row = if beat.caption.contains("Bring down") {
-        Span { left: 0, right: beat.focus[0].left, y: beat.figures()[0].cell.y }
+        Span { left: 0, right: beat.focus[0].left, y: figures_in(beat.strokes)[0].cell.y }
       } else {
         Span { left: 0, right: beat.focus[1].left - 1, y: 0 }
       }
@@ -209,7 +207,8 @@ fn Viewer.opening(self, beat: Beat) -> Text {
   }
 
   name = if @slip is some(:adds_instead) { "addition" } else { @problem.operation().name }
-  are_ones_aligned = beat.figures().count(figure => figure.cell.x == 0) == @problem.numbers().size
+  are_ones_aligned =
+    figures_in(beat.strokes).count(figure => figure.cell.x == 0) == @problem.numbers().size
   "Set out the {name}, with the numbers lined up on the {if are_ones_aligned { "right" } else { "left" }}"
 }
 

@@ -3,7 +3,7 @@ import ./model { Question }
 import ./narration
 import ./number { Digit, Number }
 import ./problem { Operation, Problem }
-import ./script { Script }
+import ./script { Figure, Script, Stroke }
 import ./slips { Mistake, Site, Slip }
 import ./working { Working }
 
@@ -15,18 +15,23 @@ pub fn reference(value: Number) -> big.Nat {
 }
 
 // Short numbers that are rich in zeros and nines, which is where carries and borrows run on.
-type Figure = zero | nine | other(Digit)
-type Figures = List<Figure> where 1 <= it.size <= 6
+type SampleDigit = zero | nine | other(Digit)
+type SampleDigits = List<SampleDigit> where 1 <= it.size <= 6
 
-fn spelled(figures: Figures) -> Number {
-  Number.from_digits(figures.map(figure => match figure {
+fn spelled(digits: SampleDigits) -> Number {
+  Number.from_digits(digits.map(each => match each {
     :zero => 0
     :nine => 9
     :other(digit) => digit
   }))
 }
 
-pub data Sample { operation: Operation, a: Figures, b: Figures, third_addend: Figures? }
+pub data Sample {
+  operation: Operation,
+  a: SampleDigits,
+  b: SampleDigits,
+  third_addend: SampleDigits?,
+}
 
 // Always a problem that has an answer.
 pub fn Sample.problem(self) -> Problem {
@@ -62,6 +67,10 @@ pub fn every_lapse(problem: Problem) -> List<Mistake> {
   lapses
 }
 
+pub fn every_mistake(problem: Problem) -> List<Mistake> {
+  Slip.all.map(slip => Mistake { slip }) + every_lapse(problem)
+}
+
 // A working, and the slip that it was made with, if any.
 pub data Attempt { worked: Working, slip: Slip? = none }
 
@@ -69,7 +78,7 @@ pub data Attempt { worked: Working, slip: Slip? = none }
 pub fn every_attempt(problem: Problem) -> List<Attempt> {
   correct = working.correct(problem)
   var attempts: List<Attempt> = [Attempt { worked: correct }]
-  for mistake in Slip.all.map(slip => Mistake { slip }) + every_lapse(problem) {
+  for mistake in every_mistake(problem) {
     worked = working.mistaken(problem, mistake) else continue
     if worked != correct { attempts.push(Attempt { worked, slip: mistake.slip }) }
   }
@@ -88,4 +97,9 @@ pub fn every_telling(problem: Problem) -> List<(Attempt, Script)> {
   }
 
   tellings
+}
+
+// The digits, signs and notes that these strokes write.
+pub fn figures_in(strokes: [Stroke]) -> List<Figure> {
+  strokes.filter_map(stroke => if stroke is :write(figure) { figure } else { none })
 }

@@ -1,7 +1,6 @@
-import ./helpers { Sample, every_lapse, n }
+import ./helpers { Sample, every_mistake, n }
 import ./problem { Problem }
 import ./script { Beat, Script, Stroke }
-import ./slips { Slip }
 
 fn Script.draws(self, stroke: Stroke) -> Bool { @beats.any(beat => beat.strokes.has(stroke)) }
 
@@ -30,7 +29,7 @@ fn check_pause(drawn: Picture) {
 
 fn check_replays(problem: Problem) {
   exact = working.correct(problem).answer()
-  for mistake in Slip.all.map(slip => Mistake { slip }) + every_lapse(problem) {
+  for mistake in every_mistake(problem) {
     answer = working.mistaken(problem, mistake)?.answer() else continue
     taught = Lesson(Exercise { problem, pupil_answer: answer })
     if answer == exact {

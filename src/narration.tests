@@ -1,6 +1,6 @@
-import ./helpers { Sample }
+import ./helpers { Sample, figures_in }
 import ./problem as problems
-import ./script { Cell, Figure }
+import ./script { Cell, Figure, Stroke }
 import ./slips { Mistake, Slip }
 
 fn acted(line: Str, slip: Slip? = none) -> Script {
@@ -16,17 +16,11 @@ fn acted(line: Str, slip: Slip? = none) -> Script {
 
 fn Script.captions(self) -> List<Text> { @beats.map(beat => beat.caption) }
 
-fn Script.figures(self) -> List<Figure> {
-  @beats.flat_map(beat => beat.strokes.filter_map(stroke => if stroke is :write(figure) {
-    figure
-  } else {
-    none
-  }))
-}
+fn Script.strokes(self) -> List<Stroke> { @beats.flat_map(beat => beat.strokes) }
 
 // The finished paper, with three characters to a square, and a / after what's crossed out.
 fn Script.page(self) -> List<Text> {
-  figures = @figures()
+  figures = figures_in(@strokes())
   xs = figures.map(figure => figure.cell.x).sorted()
   ys = figures.map(figure => figure.cell.y).sorted()
   var rows = List<Text>()
@@ -64,7 +58,7 @@ test "an addition is worked a column at a time" {
 }
 
 test "a carry floats from beside its digit to the top of the next column" {
-  expect acted("58 + 67").figures().filter(figure => figure.ink is :carry)
+  expect figures_in(acted("58 + 67").strokes()).filter(figure => figure.ink is :carry)
     == [Figure { cell: Cell { x: -1, y: -1 }, text: "1", ink: :carry, from: Cell { x: -1, y: 2 } }]
 }
 
@@ -208,8 +202,8 @@ test "each digit that's divided alone is shown, and so is each leftover that's l
 // What a reader of the finished paper finds in the box around the answer.
 fn Script.boxed(self) -> Text {
   [:box_answer(box)] = @beats[@beats.size - 1].strokes[..] else panic("the answer isn't boxed")
-  inside =
-    @figures().filter(figure => figure.cell.y == box.y and box.left <= figure.cell.x <= box.right)
+  inside = figures_in(@strokes())
+    .filter(figure => figure.cell.y == box.y and box.left <= figure.cell.x <= box.right)
   inside.sorted_by(figure => figure.cell.x).map(figure => figure.text).join("").replace("r", " r ")
 }
 
@@ -218,7 +212,7 @@ fn check_paper(problem: Problem, worked: Working, slip: Slip?) {
   expect paper.boxed() == "{worked.answer()}"
 
   var used = Set<Cell>()
-  for stroke in paper.beats.flat_map(beat => beat.strokes) {
+  for stroke in paper.strokes() {
     if stroke is :cross_out(cell, _) { expect used.has(cell) }
     if stroke is :write(figure) {
       expect not used.has(figure.cell)

@@ -202,10 +202,10 @@ test "a placeholder 0 stays ringed where the pupil has a 0 in pencil" {
   expect frame(svg, 1h).contains("red rings")
 }
 
-// The pupil's caption in a frame.
-fn pupils_caption(seen: Str) -> Text {
+// What the pupil's card says in this font, in a frame. A caption's font is `words`.
+fn on_pupils_card(seen: Str, font: Font) -> Text {
   card = seen.cut_text(`<g class="pupil"`).1 else panic("there's no pupil's card")
-  lines = card.split('<').filter(tag => tag.starts_with(`text class="words"`))
+  lines = card.split('<').filter(tag => tag.starts_with("text class=\"{font.name}\""))
   lines.map(tag => words_in("<{tag}")).join("")
 }
 
@@ -219,7 +219,7 @@ test "a pupil who goes column by column isn't stopped at a 0 in the ones, which 
   taught = Lesson(problems.parse(line))
   drawn = taught.picture(taught.blamed()[replay - 1])
   (svg, times) = (drawn.svg(), drawn.parting?.times else panic("a replay parts"))
-  expect pupils_caption(frame(svg, times.pause_start)) == unspaced(step)
+  expect on_pupils_card(frame(svg, times.pause_start), :words) == unspaced(step)
   for time in [times.pause_start, times.end + 1h] {
     expect sides(svg, time).map(side => side.ringed().join("")) == ["", ringed]
   }
@@ -259,13 +259,6 @@ test "the first frame doesn't give the slip away" {
   expect words_in(first).contains(unspaced("The pupil's working"))
 }
 
-// What the headings of the pupil's card say in a frame.
-fn pupils_heading(seen: Str) -> Text {
-  card = seen.cut_text(`<g class="pupil"`).1 else panic("there's no pupil's card")
-  headings = card.split('<').filter(tag => tag.starts_with(`text class="heading"`))
-  headings.map(tag => words_in("<{tag}")).join("")
-}
-
 test "no slip is named or described until the pause begins, and then all are" (
   sample: Sample,
   choice: u8,
@@ -276,7 +269,7 @@ test "no slip is named or described until the pause begins, and then all are" (
     for time in [0s, times.pause_start - 1ms, times.pause_start, times.pause_end, times.end + 1h] {
       seen = frame(svg, time)
       (words, is_told) = (words_in(seen), time >= times.pause_start)
-      expect pupils_heading(seen)
+      expect on_pupils_card(seen, :heading)
         == unspaced(if is_told { drawn.panels[1].heading } else { "The pupil's working" })
       expect words.contains(unspaced("The correct working"))
       expect words.contains(unspaced(drawn.findings[0]))
