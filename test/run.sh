@@ -14,17 +14,8 @@ test "$("$PROGRAM" --text 503 "-${no_break}278")" = "503 − 278 = 225"
 "$PROGRAM" "503 -${no_break}278" -o pasted.svg
 "$PROGRAM" 503 - 278 | cmp - pasted.svg
 
-# The picture isn't saved over the file that standard input comes from.
-for source in '--sheet -' -; do
-  echo '503 - 278 = 325' > page.txt
-  code=0
-  "$PROGRAM" $source -o page.txt < page.txt 2> err || code=$?
-  test "$code" = 2
-  test "$(cat page.txt)" = '503 - 278 = 325'
-  test "$(cat err)" = "arithmetic: --out would save the picture over the file that's on standard input"
-done
-
 # Findings that can't be written are a failure, and the picture is made all the same.
+echo '503 - 278 = 325' > page.txt
 "$PROGRAM" 503 - 278 = 325 > expected.svg
 for source in '--sheet page.txt' '503 - 278 = 325'; do
   for lost in '-o lost.svg 2> /dev/full' '> lost.svg 2> /dev/full' '-o lost.svg 2>&-'; do

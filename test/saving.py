@@ -24,12 +24,11 @@ def run(command, text=typed):
     )
 
 
-def check_refused(command, text=typed):
+def check_refused(command, kept, text=typed):
     done = run(command, text)
     assert page.read_text() == Path("hard").read_text() == text, command
     assert (done.returncode, done.stdout) == (2, ""), command
-    [message] = done.stderr.splitlines()
-    assert message.startswith("arithmetic: --out would save the picture over"), command
+    assert done.stderr == f"arithmetic: --out would save the picture over {kept}\n", command
 
 
 def check_saved(command, saved):
@@ -39,18 +38,25 @@ def check_saved(command, saved):
 
 
 for given, out in itertools.product(names, names):
-    check_refused(f"arithmetic --sheet '{given}' -o '{out}'")
-    check_refused(f"arithmetic --sheet /dev/fd/3 -o '{out}' 3< '{given}'")
+    check_refused(f"arithmetic --sheet '{given}' -o '{out}'", "the sheet")
+    check_refused(f"arithmetic --sheet /dev/fd/3 -o '{out}' 3< '{given}'", "the sheet")
 
 # A file on standard input is kept even if it isn't read, or is open for writing too.
-sources = ["--sheet -", "--sheet /dev/stdin", "--sheet other.txt", "-", "1 + 2"]
-for source, redirection in itertools.product(sources, ["<", "<>"]):
+redirected = "the file that's on standard input"
+sources = {
+    "--sheet -": redirected,
+    "--sheet /dev/stdin": "the sheet",
+    "--sheet other.txt": redirected,
+    "-": redirected,
+    "1 + 2": redirected,
+}
+for (source, kept), redirection in itertools.product(sources.items(), ["<", "<>"]):
     for given, out in itertools.product(names, [*names, "/dev/stdin"]):
-        check_refused(f"arithmetic {source} -o '{out}' {redirection} '{given}'", "1 + 2\n")
+        check_refused(f"arithmetic {source} -o '{out}' {redirection} '{given}'", kept, "1 + 2\n")
 
 # So it is once a script has read its first line.
-for source, out in itertools.product(sources, names):
-    check_refused(f"{{ read -r first; arithmetic {source} -o '{out}'; }} < page.txt")
+for (source, kept), out in itertools.product(sources.items(), names):
+    check_refused(f"{{ read -r first; arithmetic {source} -o '{out}'; }} < page.txt", kept)
 
 # Any other file is saved over, even one with the same text. A pipe hides where its text came from.
 check_saved("arithmetic --sheet - -o old.svg < page.txt", "old.svg")
