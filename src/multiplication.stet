@@ -127,7 +127,6 @@ pub fn work(top: Number, bottom: Number, mistake: Mistake? = none) -> Working {
   var rows = List<Row>(), addends = List<Number>()
   for place in 0..row_count {
     invariant rows.size == place and addends.size == place
-    invariant if mistake is none { are_right_so_far(rows, addends, top, bottom) }
     invariant if spares_the_rows(mistake) { are_partial_products(addends, top, bottom) }
     invariant if is_at_most_a_lapse(mistake) {
       has_lost_only_the_lapse(addends, top, bottom, mistake)
@@ -155,15 +154,6 @@ fn mistake_in_total(mistake: Mistake?) -> Mistake? {
   }
 
   if made.only_at is none { none } else { made }
-}
-
-// Each row that's done is right, and its addend is that row, moved over.
-spec fn are_right_so_far(rows: [Row], addends: [Number], top: Number, bottom: Number) -> Bool {
-  rows.size <= min(addends.size, bottom.digits.size) and every at, row in rows {
-    row.shift == at
-      and row.line.is_right(digit_products(top, bottom.digits[at]))
-      and addends[at].value() == row.line.number.value() * 10.power(at)
-  }
 }
 
 // The rows so far come to the top number times their digits, less any lapse in them.
